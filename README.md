@@ -1,0 +1,3 @@
+# following
+
+Sets a follower's acceleration to keep a time gap behind a leader.
