@@ -2,7 +2,8 @@ import following { Follower, Reading, Settings }
 import ../demo/vehicle { Vehicle }
 
 test "on a clear road it settles at the cruise speed, within the comfort limits" {
-  var follower = Follower.new(), car = Vehicle { speed: each(0.0, 40.0), lag: 0.4 }, last = 0.0
+  var car = Vehicle { speed: each(0.0, 40.0), lag: each(0.2, 0.8), slope: each(0.0, -0.5) }
+  var follower = Follower.new(), last = 0.0
   for tick in 0..600 {
     command = follower.step(Reading { time: tick * 100ms, speed: car.speed })
     expect command.mode == :cruising and -3.0 <= command.acceleration <= 1.5
@@ -11,7 +12,7 @@ test "on a clear road it settles at the cruise speed, within the comfort limits"
     car.advance(command.acceleration, 100ms)
   }
 
-  expect car.speed.is_near(30.0, 0.01)
+  expect car.speed.is_near(30.0, 0.01) and follower.lag().is_near(car.lag, 0.15)
 }
 
 test "a bad setting is refused by name" {
