@@ -6,16 +6,35 @@ pub data Reading {
   time: Duration,
   // The follower's own speed.
   speed: F64,
+  ahead: Ahead,
+}
+
+// What the gap sensor reports.
+pub type Ahead =
+  | gap(Gap)
+  // The sensor works, and nothing is in its range.
+  | clear
+  // The sensor has nothing new, or has failed.
+  | unknown
+
+pub data Gap {
+  // Identifies the vehicle that was measured.
+  leader: Int,
+  // From the follower's front to the leader's back.
+  distance: F64,
+  // How long before the reading's time it was measured.
+  age: Duration = 0s,
 }
 
 // Says which part of a reading was refused.
-pub type BadReading = time | speed
+pub type BadReading = time | speed | gap
 
 pub BadReading is Shown {
   fn text(self) -> Text {
     match self {
       :time => "the reading's time isn't later than the last one's"
       :speed => "the reading's speed is out of range"
+      :gap => "the gap's distance or age is out of range"
     }
   }
 }
@@ -23,6 +42,7 @@ pub BadReading is Shown {
 pub fn Reading.problem(self, last_time: Duration?) -> BadReading? {
   if last_time is some(last) and @time <= last { return :time }
   if not is_in_range(@speed) { return :speed }
+  if @ahead is :gap(gap) and not (is_in_range(gap.distance) and gap.age >= 0s) { return :gap }
   none
 }
 

@@ -4,6 +4,7 @@
 // add a slowly changing acceleration. An extended Kalman filter fits that to the measured speeds,
 // so it learns about the lag only when the command changes.
 import ./kalman { Filter }
+import ./motion { Motion }
 import ./settings { Settings, longest_lag, shortest_lag }
 
 // The states are the speed, the drive, the drag and the logarithm of the lag.
@@ -23,9 +24,12 @@ pub fn Response.new(settings: Settings, speed: F64) -> Response {
   Response { filter: Filter<4>.new(mean, spreads, settings.speed_noise) }
 }
 
-pub fn Response.speed(self) -> F64 { @filter.mean[0] }
-
-pub fn Response.acceleration(self) -> F64 { @filter.mean[1] + @drag() }
+pub fn Response.motion(self) -> Motion {
+  speed = @filter.mean[0]
+  push = @filter.mean[1] + @drag()
+  is_held = speed <= 2.0 * @filter.noise and push < 0.0
+  Motion { speed, acceleration: if is_held { 0.0 } else { push } }
+}
 
 // The acceleration that nobody commanded. It's negative uphill.
 pub fn Response.drag(self) -> F64 { @filter.mean[2] }

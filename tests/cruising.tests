@@ -5,7 +5,7 @@ test "on a clear road it settles at the cruise speed, within the comfort limits"
   var car = Vehicle { speed: each(0.0, 40.0), lag: each(0.2, 0.8), slope: each(0.0, -0.5) }
   var follower = Follower.new(), last = 0.0
   for tick in 0..600 {
-    command = follower.step(Reading { time: tick * 100ms, speed: car.speed })
+    command = follower.step(Reading { time: tick * 100ms, speed: car.speed, ahead: :clear })
     expect command.mode == :cruising and -3.0 <= command.acceleration <= 1.5
     expect (command.acceleration - last).abs() <= 0.4 + 1e-9
     last = command.acceleration
@@ -47,8 +47,13 @@ test "a bad setting is refused by name" {
 
 test "a bad time or speed is refused, and the step can be tried again" {
   var follower = Follower.new()
-  _ = follower.step(Reading { time: 1s, speed: 5.0 })
-  expect follower.step(Reading { time: each(1s, 0s), speed: 5.0 }) fails :time
-  expect follower.step(Reading { time: 2s, speed: each(F64.nan(), 2e6, -2e6) }) fails :speed
-  expect follower.step(Reading { time: 2s, speed: -0.01 }).acceleration == 1.5
+  _ = follower.step(Reading { time: 1s, speed: 5.0, ahead: :clear })
+  expect follower.step(Reading { time: each(1s, 0s), speed: 5.0, ahead: :clear }) fails :time
+  expect follower.step(Reading {
+    time: 2s,
+    speed: each(F64.nan(), 2e6, -2e6),
+    ahead: :clear,
+  }) fails :speed
+
+  expect follower.step(Reading { time: 2s, speed: -0.01, ahead: :clear }).acceleration == 1.5
 }

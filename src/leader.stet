@@ -1,0 +1,88 @@
+// All that's estimated about one leader. A new leader gets a new Leader, so nothing carries over.
+import ./kalman { Filter }
+import ./motion { Motion }
+import ./reading { Gap }
+import ./settings { Settings }
+
+pub type Leader {
+  pub readonly id: Int,
+  // The leader's position, speed and acceleration at `measured_at`. Positions are counted from
+  // where the follower is now.
+  filter: Filter<3>,
+  pub readonly measured_at: Duration,
+  // The last gap's surprise if it was set aside as an outlier, and otherwise zero.
+  outlier: F64 = 0.0,
+}
+
+// How far a leader's acceleration drifts in a second, as a share of its hardest braking.
+const acceleration_drift = 0.125
+
+// A gap that's this many standard deviations from what was expected may be a false echo.
+const outlier_surprise = 4.0
+
+// One gap says nothing about speed, so the leader is taken to match ours until the second.
+pub fn Leader.new(settings: Settings, gap: Gap, time: Duration, own: Motion) -> Leader {
+  mean = [position_of(gap, own), own.speed, 0.0]
+  speed_spread = max(settings.cruise_speed, own.speed) / 3.0
+  spreads = [settings.gap_noise, speed_spread, settings.leader_braking / 4.0]
+  filter = Filter<3>.new(mean, spreads, settings.gap_noise)
+  Leader { id: gap.leader, filter, measured_at: time - gap.age }
+}
+
+pub fn Leader.gap(self, time: Duration) -> F64 {
+  @filter.mean[0] + @measured_motion().distance_in_next((time - @measured_at).float_seconds())
+}
+
+pub fn Leader.motion(self, time: Duration) -> Motion {
+  @measured_motion().after((time - @measured_at).float_seconds())
+}
+
+// Accounts for the distance that the follower has moved.
+pub fn Leader.approach(edit self, distance: F64) { @filter.mean[0] -= distance }
+
+pub fn Leader.measure(edit self, settings: Settings, gap: Gap, time: Duration, own: Motion) {
+  // A gap that's repeated or out of order is no news.
+  interval = time - gap.age - @measured_at
+  if interval <= 0s { return }
+  @measured_at += interval
+  @predict(settings, interval.float_seconds())
+
+  position = position_of(gap, own)
+  surprise = @filter.surprise(position)
+  @filter.learn_noise(surprise)
+  if surprise.abs() > outlier_surprise {
+    // One outlier is set aside. A second on the same side means that the estimate is wrong.
+    if surprise * @outlier <= 0.0 {
+      @outlier = surprise
+      return
+    }
+
+    @filter.disturb([3.0 * (position - @filter.mean[0]), 0.0, 0.0])
+    @filter.disturb([0.0, settings.leader_braking * interval.float_seconds(), 0.0])
+    @filter.disturb([0.0, 0.0, settings.leader_braking / 2.0])
+  }
+
+  @outlier = 0.0
+  @filter.observe(position)
+}
+
+fn Leader.predict(edit self, settings: Settings, seconds: F64) {
+  before = @measured_motion()
+  after = before.after(seconds)
+  @filter.predict(
+    [@filter.mean[0] + before.distance_in_next(seconds), after.speed, after.acceleration],
+    [[1.0, seconds, seconds * seconds / 2.0], [0.0, 1.0, seconds], [0.0, 0.0, 1.0]],
+  )
+
+  drift = acceleration_drift * settings.leader_braking * seconds.sqrt()
+  @filter.disturb([drift * seconds * seconds / 6.0, drift * seconds / 2.0, drift])
+}
+
+fn Leader.measured_motion(self) -> Motion {
+  Motion { speed: @filter.mean[1], acceleration: @filter.mean[2] }
+}
+
+// Where the leader was when the gap was measured.
+fn position_of(gap: Gap, own: Motion) -> F64 {
+  gap.distance - own.distance_in_last(gap.age.float_seconds())
+}
