@@ -4,7 +4,7 @@
 
 pub module
 
-import ./src/comfort
+import ./src/comfort { Plan, Scene }
 import ./src/leader { Leader }
 import ./src/motion { Motion }
 import ./src/reading as readings
@@ -17,8 +17,7 @@ pub type Reading = readings.Reading
 pub type Ahead = readings.Ahead
 pub type Gap = readings.Gap
 pub type BadReading = readings.BadReading
-
-pub type Mode = cruising | following | reopening | braking_hard
+pub type Mode = comfort.Mode
 
 pub data Command {
   // Apply this until the next step. At rest, a negative one means to hold the brakes.
@@ -61,12 +60,13 @@ pub fn Follower.step(edit self, reading: Reading) -> Command fails BadReading {
 
   // The time until a decision takes effect. After a late step, the next may be as late.
   reaction = max(@settings.period, elapsed).float_seconds() + @response.cautious_lag()
-  wanted = comfort.to_cruise(@settings, @response.motion().speed, reaction) - @response.drag()
+  plan = @plan(reading.time, reaction)
+  wanted = plan.acceleration - @response.drag()
   acceleration = comfort.limit(@settings, @command.acceleration, wanted, elapsed)
 
   @time = reading.time
   @speed = reading.speed
-  @command = Command { acceleration, mode: :cruising }
+  @command = Command { acceleration, mode: plan.mode }
   @command
 }
 
@@ -104,4 +104,26 @@ fn Follower.estimate_leader(edit self, reading: Reading, elapsed: Duration) {
     :clear => @leader = none
     :unknown => {}
   }
+}
+
+fn Follower.plan(self, time: Duration, reaction: F64) -> Plan {
+  own = @response.motion()
+  leader = @leader else return Plan {
+    acceleration: comfort.to_cruise(@settings, own.speed, reaction),
+    mode: :cruising,
+  }
+
+  time_gap = @settings.min_time_gap.float_seconds()
+  scene = Scene {
+    own,
+    leader: leader.motion(time),
+    is_leader_parked: leader.seems_parked(time),
+    gap: leader.gap(time),
+    wanted_gap: @settings.standstill_gap + time_gap * max(own.speed, 0.0),
+    time_gap,
+    lag: @response.lag(),
+    reaction,
+  }
+
+  comfort.behind_leader(@settings, scene, @command.mode)
 }

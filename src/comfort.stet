@@ -1,9 +1,81 @@
 // Chooses the acceleration for ordinary driving.
+import ./motion { Motion }
 import ./settings { Settings }
+
+pub type Mode =
+  // Nothing ahead holds the follower back from its cruise speed.
+  | cruising
+  // It's keeping the time gap, or closing in on it.
+  | following
+  // It's dropping back, within the comfort limits.
+  | reopening
+  | braking_hard
+
+pub data Plan { acceleration: F64, mode: Mode }
+
+// What the follower knows as it decides how to follow. Times are in seconds.
+pub data Scene {
+  own: Motion,
+  leader: Motion,
+  is_leader_parked: Bool,
+  gap: F64,
+  wanted_gap: F64,
+  time_gap: F64,
+  lag: F64,
+  reaction: F64,
+}
+
+// Follows the leader, unless that would mean going faster than cruising does. Each mode is easier
+// to stay in than to enter, so that noise doesn't make it flicker.
+pub fn behind_leader(settings: Settings, scene: Scene, last_mode: Mode) -> Plan {
+  cruise = to_cruise(settings, scene.own.speed, scene.reaction)
+  follow = to_follow(settings, scene)
+  short = scene.wanted_gap * if last_mode is :reopening | :braking_hard { 0.95 } else { 0.85 }
+  slack = if last_mode is :cruising { 0.0 } else { settings.comfort_acceleration / 2.0 }
+  mode: Mode = if scene.gap < short {
+    :reopening
+  } else if follow > cruise + slack {
+    :cruising
+  } else {
+    :following
+  }
+
+  Plan { acceleration: min(cruise, follow), mode }
+}
 
 // The acceleration that settles at the cruise speed without overshooting it.
 pub fn to_cruise(settings: Settings, speed: F64, reaction: F64) -> F64 {
   (settings.cruise_speed - speed) / max(2.0, 4.0 * reaction)
+}
+
+// The acceleration that brings the gap to the wanted one.
+//
+// With exact estimates, the term in `lag` cancels the vehicle's lag. The follower's speed is then
+// the leader's, smoothed over one time gap, which can't amplify a ripple.
+fn to_follow(settings: Settings, scene: Scene) -> F64 {
+  leader = if scene.is_leader_parked {
+    Motion { speed: 0.0, acceleration: 0.0 }
+  } else {
+    scene.leader
+  }
+
+  speed_error = leader.speed - scene.own.speed + closing_speed(settings, scene)
+  lead = scene.lag * (leader.acceleration - scene.own.acceleration)
+  acceleration = (speed_error + lead) / max(scene.time_gap, scene.reaction)
+
+  // Without the brakes on, noise would ratchet a waiting follower forward.
+  has_arrived = scene.is_leader_parked and scene.gap < 1.1 * scene.wanted_gap
+  if has_arrived { min(acceleration, -0.1 * settings.comfort_braking) } else { acceleration }
+}
+
+// How fast to close a gap that's too long, or (if negative) to reopen one that's too short. It's
+// proportional to a small error. For a large one, it's a speed that gentle braking can undo in
+// time.
+fn closing_speed(settings: Settings, scene: Scene) -> F64 {
+  error = scene.gap - scene.wanted_gap
+  braking = settings.comfort_braking * if error > 0.0 { 0.5 } else { 0.15 }
+  knee = braking * max(2.5, 3.0 * scene.reaction)
+  ((2.0 * braking * error.abs() + knee * knee).sqrt() - knee).copysign(error)
 }
 
 // Moves from the previous acceleration toward the wanted one, as far as comfort allows.

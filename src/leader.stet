@@ -37,6 +37,11 @@ pub fn Leader.motion(self, time: Duration) -> Motion {
   @measured_motion().after((time - @measured_at).float_seconds())
 }
 
+// Whether the leader's speed is too small to tell from noise.
+pub fn Leader.seems_parked(self, time: Duration) -> Bool {
+  @motion(time).speed.abs() <= 2.0 * @filter.spread(1)
+}
+
 // Accounts for the distance that the follower has moved.
 pub fn Leader.approach(edit self, distance: F64) { @filter.mean[0] -= distance }
 

@@ -1,0 +1,65 @@
+// A simulated line of followers behind one vehicle, for the demo and the tests.
+import following { Ahead, Command, Follower, Gap, Reading, Settings }
+import random
+import ./vehicle { Vehicle }
+
+// How poor the sensors are. By default they're perfect.
+pub data Sensors {
+  gap_noise: F64 = 0.0,
+  speed_noise: F64 = 0.0,
+  // The share of gaps that are lost.
+  loss: F64 = 0.0,
+}
+
+pub data Car { vehicle: Vehicle, follower: Follower, command: Command? = none }
+
+// Vehicles have no length here, so a gap is the difference between two positions.
+pub data Line {
+  head: Vehicle,
+  // This identifies the head, and the cars' identifiers count up from 1.
+  head_id: Int = 0,
+  cars: List<Car>,
+  period: Duration,
+  sensors: Sensors = Sensors {},
+  time: Duration = 0s,
+  rng: random.Rng = random.new(1),
+}
+
+// Lines up `count` copies of a vehicle, behind a head that has the same speed and no lag.
+pub fn Line.new(settings: Settings, vehicle: Vehicle, count: Size, gap: F64) -> Line {
+  follower = Follower.new(settings)
+  cars = List.filled_by(count, i => {
+    Car { vehicle: Vehicle { ..vehicle, position: -gap * F64(i + 1) }, follower }
+  })
+
+  Line { head: Vehicle { speed: vehicle.speed }, cars, period: settings.period }
+}
+
+pub fn Line.gap(self, car: Int) -> F64 { @leader_of(car).position - @cars[car].vehicle.position }
+
+// Runs one period, in which the head has the given acceleration.
+pub fn Line.advance(edit self, head_acceleration: F64) {
+  for i in 0..@cars.size {
+    reading = @sense(i)
+    @cars[i].command = @cars[i].follower.step(reading)
+  }
+
+  @head.advance(head_acceleration, @period)
+  for edit car in @cars {
+    if car.command is some(command) { car.vehicle.advance(command.acceleration, @period) }
+  }
+
+  @time += @period
+}
+
+fn Line.sense(edit self, car: Int) -> Reading {
+  leader = if car == 0 { @head_id } else { car }
+  distance = @gap(car) + @sensors.gap_noise * @rng.normal()
+  speed = @cars[car].vehicle.speed + @sensors.speed_noise * @rng.normal()
+  ahead: Ahead = if @rng.chance(@sensors.loss) { :unknown } else { :gap(Gap { leader, distance }) }
+  Reading { time: @time, speed, ahead }
+}
+
+fn Line.leader_of(self, car: Int) -> Vehicle {
+  if car == 0 { @head } else { @cars[car - 1].vehicle }
+}
