@@ -10,6 +10,7 @@ import ./src/motion { Motion }
 import ./src/reading as readings
 import ./src/response { Response }
 import ./src/settings as setup
+import ./src/time_gap as time_gaps { Conditions }
 
 pub type Settings = setup.Settings
 pub type BadSetting = setup.BadSetting
@@ -23,6 +24,10 @@ pub data Command {
   // Apply this until the next step. At rest, a negative one means to hold the brakes.
   acceleration: F64,
   mode: Mode,
+  // The time gap that the follower is aiming for.
+  time_gap: Duration,
+  // Whether the gap sensor's last report is older than the setting `stale_after`.
+  is_stale: Bool,
 }
 
 // What's estimated about the leader, as of the last step.
@@ -33,20 +38,26 @@ pub type Follower {
   // The last step's time and measured speed, and what it returned.
   time: Duration? = none,
   speed: F64 = 0.0,
-  command: Command = Command { acceleration: 0.0, mode: :cruising },
+  command: Command,
   response: Response,
   leader: Leader? = none,
+  // When the sensor last found the road clear. This matters only while there's no leader.
+  clear_at: Duration? = none,
 }
   claim setup.first_bad(@settings) is none
+  claim @settings.min_time_gap <= @command.time_gap <= @settings.max_time_gap
 
 pub fn Follower.new(settings: Settings = Settings {}) -> Follower fails BadSetting {
   if setup.first_bad(settings) is some(name) { fail BadSetting { name } }
-  Follower { settings, response: Response.new(settings, 0.0) }
+  time_gap = settings.min_time_gap
+  command = Command { acceleration: 0.0, mode: :cruising, time_gap, is_stale: true }
+  Follower { settings, command, response: Response.new(settings, 0.0) }
 }
 
 // Returns what to do until the next step. A reading that's refused changes nothing.
 pub fn Follower.step(edit self, reading: Reading) -> Command fails BadReading {
-  claim if fails { identical(self, old self) }
+  claim if fails { identical(self, old self) } else { identical(result, @command) }
+  claim if succeeds and result.is_stale { result.time_gap >= old @command.time_gap }
 
   // A new leader's estimates come from this reading and our own motion alone.
   claim if succeeds and reading.ahead is :gap(gap) and (old @leader)?.id != gap.leader {
@@ -58,15 +69,9 @@ pub fn Follower.step(edit self, reading: Reading) -> Command fails BadReading {
   @estimate_self(reading, elapsed)
   @estimate_leader(reading, elapsed)
 
-  // The time until a decision takes effect. After a late step, the next may be as late.
-  reaction = max(@settings.period, elapsed).float_seconds() + @response.cautious_lag()
-  plan = @plan(reading.time, reaction)
-  wanted = plan.acceleration - @response.drag()
-  acceleration = comfort.limit(@settings, @command.acceleration, wanted, elapsed)
-
+  @command = @decide(reading, elapsed)
   @time = reading.time
   @speed = reading.speed
-  @command = Command { acceleration, mode: plan.mode }
   @command
 }
 
@@ -91,39 +96,82 @@ fn Follower.estimate_self(edit self, reading: Reading, elapsed: Duration) {
 
 fn Follower.estimate_leader(edit self, reading: Reading, elapsed: Duration) {
   own = @response.motion()
-  if edit @leader is some(leader) {
-    leader.approach((@speed + reading.speed) / 2.0 * elapsed.float_seconds())
-  }
-
   match reading.ahead {
-    :gap(gap) => if edit @leader is some(leader) and leader.id == gap.leader {
-      leader.measure(@settings, gap, reading.time, own)
-    } else {
-      @leader = Leader.new(@settings, gap, reading.time, own)
+    :clear => {
+      @leader = none
+      @clear_at = reading.time
     }
-    :clear => @leader = none
-    :unknown => {}
+    :gap(gap) if @leader?.id != gap.leader =>
+      @leader = Leader.new(@settings, gap, reading.time, own)
+    :gap(_) | :unknown => if edit @leader is some(leader) {
+      leader.approach((@speed + reading.speed) / 2.0 * elapsed.float_seconds())
+      if reading.ahead is :gap(gap) { leader.measure(@settings, gap, reading.time, own) }
+      leader.note_silence(@settings, reading.time, elapsed)
+    }
   }
 }
 
-fn Follower.plan(self, time: Duration, reaction: F64) -> Plan {
+fn Follower.decide(self, reading: Reading, elapsed: Duration) -> Command {
+  // The time until a decision takes effect. After a late step, the next may be as late.
+  reaction = max(@settings.period, elapsed).float_seconds() + @response.cautious_lag()
+  is_stale = @is_stale(reading.time)
+  time_gap = @next_time_gap(reaction, elapsed, is_stale)
+
+  plan = if is_stale {
+    Plan { acceleration: -@settings.comfort_braking, mode: :reopening }
+  } else {
+    @plan(reading.time, time_gap, reaction)
+  }
+
+  // A blind follower stops accelerating at once, however that jerks.
+  previous = if is_stale { min(@command.acceleration, 0.0) } else { @command.acceleration }
+  acceleration = comfort.limit(@settings, previous, plan.acceleration, elapsed)
+  Command { acceleration, mode: plan.mode, time_gap, is_stale }
+}
+
+fn Follower.is_stale(self, time: Duration) -> Bool {
+  sensed_at = @leader?.measured_at else @clear_at else return true
+  time - sensed_at > @settings.stale_after
+}
+
+fn Follower.next_time_gap(self, reaction: F64, elapsed: Duration, is_stale: Bool) -> Duration {
+  conditions = Conditions {
+    reaction,
+    gap_noise: if @leader is some(leader) { leader.noise() } else { @settings.gap_noise },
+    speed_noise: @response.noise(),
+    silence: @leader?.silence else 0.0,
+  }
+
+  target = time_gaps.allowed(@settings, time_gaps.wanted(@settings, conditions))
+  if @time is none {
+    target
+  } else {
+    time_gaps.adapt(@command.time_gap, target, elapsed, is_stale)
+  }
+}
+
+fn Follower.plan(self, time: Duration, time_gap: Duration, reaction: F64) -> Plan {
   own = @response.motion()
-  leader = @leader else return Plan {
+  var plan = Plan {
     acceleration: comfort.to_cruise(@settings, own.speed, reaction),
     mode: :cruising,
   }
 
-  time_gap = @settings.min_time_gap.float_seconds()
-  scene = Scene {
-    own,
-    leader: leader.motion(time),
-    is_leader_parked: leader.seems_parked(time),
-    gap: leader.gap(time),
-    wanted_gap: @settings.standstill_gap + time_gap * max(own.speed, 0.0),
-    time_gap,
-    lag: @response.lag(),
-    reaction,
+  if @leader is some(leader) {
+    rest_gap = time_gaps.at_rest(@settings, leader.noise())
+    scene = Scene {
+      own,
+      leader: leader.motion(time),
+      is_leader_parked: leader.seems_parked(time),
+      gap: leader.gap(time),
+      wanted_gap: rest_gap + time_gap.float_seconds() * max(own.speed, 0.0),
+      time_gap: time_gap.float_seconds(),
+      lag: @response.lag(),
+      reaction,
+    }
+
+    plan = comfort.behind_leader(@settings, scene, @command.mode)
   }
 
-  comfort.behind_leader(@settings, scene, @command.mode)
+  Plan { ..plan, acceleration: plan.acceleration - @response.drag() }
 }

@@ -7,7 +7,7 @@ pub type Mode =
   | cruising
   // It's keeping the time gap, or closing in on it.
   | following
-  // It's dropping back, within the comfort limits.
+  // It's dropping back within the comfort limits, as the gap is short or the readings are stale.
   | reopening
   | braking_hard
 

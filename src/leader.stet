@@ -12,6 +12,8 @@ pub type Leader {
   pub readonly measured_at: Duration,
   // The last gap's surprise if it was set aside as an outlier, and otherwise zero.
   outlier: F64 = 0.0,
+  // The greatest age that the gap has had lately, in seconds.
+  pub readonly silence: F64,
 }
 
 // How far a leader's acceleration drifts in a second, as a share of its hardest braking.
@@ -20,13 +22,16 @@ const acceleration_drift = 0.125
 // A gap that's this many standard deviations from what was expected may be a false echo.
 const outlier_surprise = 4.0
 
+// A silence is forgotten with this time constant, in seconds.
+const silence_memory = 30.0
+
 // One gap says nothing about speed, so the leader is taken to match ours until the second.
 pub fn Leader.new(settings: Settings, gap: Gap, time: Duration, own: Motion) -> Leader {
   mean = [position_of(gap, own), own.speed, 0.0]
   speed_spread = max(settings.cruise_speed, own.speed) / 3.0
   spreads = [settings.gap_noise, speed_spread, settings.leader_braking / 4.0]
   filter = Filter<3>.new(mean, spreads, settings.gap_noise)
-  Leader { id: gap.leader, filter, measured_at: time - gap.age }
+  Leader { id: gap.leader, filter, measured_at: time - gap.age, silence: gap.age.float_seconds() }
 }
 
 pub fn Leader.gap(self, time: Duration) -> F64 {
@@ -36,6 +41,9 @@ pub fn Leader.gap(self, time: Duration) -> F64 {
 pub fn Leader.motion(self, time: Duration) -> Motion {
   @measured_motion().after((time - @measured_at).float_seconds())
 }
+
+// The standard deviation of the gap sensor's error.
+pub fn Leader.noise(self) -> F64 { @filter.noise }
 
 // Whether the leader's speed is too small to tell from noise.
 pub fn Leader.seems_parked(self, time: Duration) -> Bool {
@@ -69,6 +77,13 @@ pub fn Leader.measure(edit self, settings: Settings, gap: Gap, time: Duration, o
 
   @outlier = 0.0
   @filter.observe(position)
+}
+
+// Call this at the end of each step, whether or not it brought a gap.
+pub fn Leader.note_silence(edit self, settings: Settings, time: Duration, elapsed: Duration) {
+  // No time gap could allow for a longer silence, so remembering one would only delay recovery.
+  age = min(time - @measured_at, settings.max_time_gap).float_seconds()
+  @silence = max(age, @silence * (-elapsed.float_seconds() / silence_memory).exp())
 }
 
 fn Leader.predict(edit self, settings: Settings, seconds: F64) {

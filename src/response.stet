@@ -34,6 +34,9 @@ pub fn Response.motion(self) -> Motion {
 // The acceleration that nobody commanded. It's negative uphill.
 pub fn Response.drag(self) -> F64 { @filter.mean[2] }
 
+// The standard deviation of the speed sensor's error.
+pub fn Response.noise(self) -> F64 { @filter.noise }
+
 // In seconds.
 pub fn Response.lag(self) -> F64 { @filter.mean[3].exp() }
 

@@ -1,4 +1,4 @@
-import following { Mode, Settings }
+import following { Command, Mode, Settings }
 import ../demo/line { Line, Sensors }
 import ../demo/vehicle { Vehicle }
 
@@ -10,6 +10,9 @@ pub fn pair(speed: F64, gap: F64, settings: Settings = Settings {}, lag: F64 = 0
   line.sensors = ordinary_sensors
   line
 }
+
+// The first car's last command.
+pub fn command_of(line: Line) -> Command { line.cars[0].command else panic("the line has run") }
 
 // What happened to a line during a run.
 pub data Run {
@@ -24,7 +27,7 @@ pub fn run(edit line: Line, duration: Duration, head_acceleration: F64 = 0.0) ->
   for _ in 0..duration / line.period {
     line.advance(head_acceleration)
     for car in 0..line.cars.size { seen.closest = min(seen.closest, line.gap(car)) }
-    if line.cars[0].command is some(command) { seen.modes.push(command.mode) }
+    seen.modes.push(command_of(line).mode)
   }
 
   seen.modes.dedup()

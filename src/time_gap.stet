@@ -1,0 +1,65 @@
+// Chooses the time gap. It widens promptly and shrinks slowly.
+import ./settings { Settings }
+
+// What the time gap has to allow for. Times are in seconds.
+pub data Conditions {
+  reaction: F64,
+  gap_noise: F64,
+  speed_noise: F64,
+  // The greatest age that the leader's gap has had lately.
+  silence: F64,
+}
+
+// Noise is poor once it's this many times what the settings expect. Its estimate wavers by less.
+const poor_noise = 1.5
+
+// A change in the time gap is a change in speed: widening by 1/10 of the time that passes means
+// driving a tenth slower than the leader.
+const widening_divisor = 10
+const shrinking_divisor = 50
+
+// The time gap that suits the conditions, in seconds.
+pub fn wanted(settings: Settings, conditions: Conditions) -> F64 {
+  // Any closer than this, and ordinary driving would set off hard braking.
+  usual_notice = time_to_notice(settings, poor_noise * settings.gap_noise)
+  least = 1.3 * conditions.reaction + usual_notice
+
+  late_notice = max(0.0, time_to_notice(settings, conditions.gap_noise) - usual_notice)
+  speed_doubt = 3.0 * max(0.0, conditions.speed_noise - poor_noise * settings.speed_noise)
+  poorness = 2.0 * late_notice + speed_doubt / settings.hard_braking + conditions.silence
+  max(settings.min_time_gap.float_seconds(), least) + poorness
+}
+
+// The gap to leave at rest, where no time gap can make up for noise.
+pub fn at_rest(settings: Settings, gap_noise: F64) -> F64 {
+  settings.standstill_gap + 3.0 * max(0.0, gap_noise - poor_noise * settings.gap_noise)
+}
+
+// How long a leader's hard braking stays hidden in the noise.
+fn time_to_notice(settings: Settings, noise: F64) -> F64 {
+  (2.0 * noise / settings.leader_braking).sqrt()
+}
+
+// The nearest time gap that the settings allow.
+pub fn allowed(settings: Settings, seconds: F64) -> Duration {
+  require settings.min_time_gap <= settings.max_time_gap
+
+  // Only a number that's too long for a Duration fails to convert.
+  time_gap = Duration.from_float_seconds(seconds) else settings.max_time_gap
+  time_gap.clamp(settings.min_time_gap, settings.max_time_gap)
+}
+
+// Moves the time gap toward its target.
+pub fn adapt(current: Duration, target: Duration, elapsed: Duration, is_stale: Bool) -> Duration {
+  if target >= current { return min(target, current + elapsed / widening_divisor) }
+  if is_stale { current } else { max(target, current - elapsed / shrinking_divisor) }
+}
+
+test adapt {
+  1s, 2s, 1s, false  => 1100ms
+  1s, 2s, 1s, true   => 1100ms
+  1s, 2s, 99s, false => 2s
+  2s, 1s, 1s, false  => 1980ms
+  2s, 1s, 1s, true   => 2s
+  2s, 1s, 99s, false => 1s
+}
