@@ -6,6 +6,7 @@
 - **Which readings can be stale?** The gap. Messages are optional, so losing them isn't staleness.
 - **What is the room available?** The distance to the nearest place where the leader could stop, if
   it had braked as hard as it can since it was last measured, less half of the standstill gap.
+  Once hard braking has begun, a further 0.25 s of travel is held back, so that it doesn't stutter.
 
 ## Rules that must always hold
 1. Whenever my predicted stopping distance exceeds the room available, I brake hard, whatever the

@@ -4,6 +4,7 @@
 
 pub module
 
+import ./src/braking
 import ./src/comfort { Plan, Scene }
 import ./src/leader { Leader }
 import ./src/motion { Motion }
@@ -28,6 +29,10 @@ pub data Command {
   time_gap: Duration,
   // Whether the gap sensor's last report is older than the setting `stale_after`.
   is_stale: Bool,
+  // How far the follower would go before it could stop, and how far it's safe to go. The room is
+  // infinite when there's no leader.
+  stopping_distance: F64,
+  room: F64,
 }
 
 // What's estimated about the leader, as of the last step.
@@ -50,18 +55,30 @@ pub type Follower {
 pub fn Follower.new(settings: Settings = Settings {}) -> Follower fails BadSetting {
   if setup.first_bad(settings) is some(name) { fail BadSetting { name } }
   time_gap = settings.min_time_gap
-  command = Command { acceleration: 0.0, mode: :cruising, time_gap, is_stale: true }
+  command = Command {
+    acceleration: 0.0,
+    mode: :cruising,
+    time_gap,
+    is_stale: true,
+    stopping_distance: 0.0,
+    room: F64.infinity(),
+  }
+
   Follower { settings, command, response: Response.new(settings, 0.0) }
 }
 
 // Returns what to do until the next step. A reading that's refused changes nothing.
 pub fn Follower.step(edit self, reading: Reading) -> Command fails BadReading {
   claim if fails { identical(self, old self) } else { identical(result, @command) }
+  claim if succeeds and result.stopping_distance > result.room {
+    result.mode == :braking_hard and result.acceleration == -@settings.hard_braking
+  }
+
   claim if succeeds and result.is_stale { result.time_gap >= old @command.time_gap }
 
   // A new leader's estimates come from this reading and our own motion alone.
   claim if succeeds and reading.ahead is :gap(gap) and (old @leader)?.id != gap.leader {
-    identical(@leader, some(Leader.new(@settings, gap, reading.time, @response.motion())))
+    identical(@leader, some(Leader.new(@settings, gap, reading.time, @measured_motion(reading))))
   }
 
   if reading.problem(@time) is some(problem) { fail problem }
@@ -95,7 +112,7 @@ fn Follower.estimate_self(edit self, reading: Reading, elapsed: Duration) {
 }
 
 fn Follower.estimate_leader(edit self, reading: Reading, elapsed: Duration) {
-  own = @response.motion()
+  own = @measured_motion(reading)
   match reading.ahead {
     :clear => {
       @leader = none
@@ -111,9 +128,13 @@ fn Follower.estimate_leader(edit self, reading: Reading, elapsed: Duration) {
   }
 }
 
+fn Follower.measured_motion(self, reading: Reading) -> Motion {
+  Motion { ..@response.motion(), speed: reading.speed }
+}
+
 fn Follower.decide(self, reading: Reading, elapsed: Duration) -> Command {
   // The time until a decision takes effect. After a late step, the next may be as late.
-  reaction = max(@settings.period, elapsed).float_seconds() + @response.cautious_lag()
+  reaction = max(@settings.period, elapsed).float_seconds() + @response.cautious_lag
   is_stale = @is_stale(reading.time)
   time_gap = @next_time_gap(reaction, elapsed, is_stale)
 
@@ -126,7 +147,19 @@ fn Follower.decide(self, reading: Reading, elapsed: Duration) -> Command {
   // A blind follower stops accelerating at once, however that jerks.
   previous = if is_stale { min(@command.acceleration, 0.0) } else { @command.acceleration }
   acceleration = comfort.limit(@settings, previous, plan.acceleration, elapsed)
-  Command { acceleration, mode: plan.mode, time_gap, is_stale }
+
+  push = max(@response.motion().acceleration, acceleration + @response.drag())
+  stopping_distance = braking.stopping_distance(@settings, reading.speed, push, reaction)
+  room = @room(reading)
+  command = Command { acceleration, mode: plan.mode, time_gap, is_stale, stopping_distance, room }
+  if stopping_distance <= room { return command }
+  Command { ..command, acceleration: -@settings.hard_braking, mode: :braking_hard }
+}
+
+fn Follower.room(self, reading: Reading) -> F64 {
+  leader = @leader else return F64.infinity()
+  room = leader.room(@settings, reading.time)
+  if @command.mode is :braking_hard { room - braking.release_reserve(reading.speed) } else { room }
 }
 
 fn Follower.is_stale(self, time: Duration) -> Bool {
@@ -136,6 +169,7 @@ fn Follower.is_stale(self, time: Duration) -> Bool {
 
 fn Follower.next_time_gap(self, reaction: F64, elapsed: Duration, is_stale: Bool) -> Duration {
   conditions = Conditions {
+    speed: @response.motion().speed,
     reaction,
     gap_noise: if @leader is some(leader) { leader.noise() } else { @settings.gap_noise },
     speed_noise: @response.noise(),

@@ -9,6 +9,7 @@ pub type Mode =
   | following
   // It's dropping back within the comfort limits, as the gap is short or the readings are stale.
   | reopening
+  // Its stopping distance exceeds the room, so the comfort limits don't apply.
   | braking_hard
 
 pub data Plan { acceleration: F64, mode: Mode }

@@ -8,7 +8,6 @@ pub type Filter<n> {
   // The standard deviation of the sensor's error.
   pub readonly noise: F64,
   least_noise: F64,
-  last_surprise: F64,
 }
 
 // Each measurement has this much say in the variance of the noise.
@@ -21,7 +20,7 @@ const largest_noise_sample = 12.0
 pub fn Filter.new(mean: [F64; n], spreads: [F64; n], least_noise: F64) -> Filter<n> {
   var root = [[0.0; n]; n]
   for i in 0..n { root[i][i] = spreads[i] }
-  Filter { mean, root, noise: least_noise, least_noise, last_surprise: 0.0 }
+  Filter { mean, root, noise: least_noise, least_noise }
 }
 
 // The standard deviation of one state's error.
@@ -74,11 +73,9 @@ pub fn Filter.observe(edit self, measured: F64) {
   }
 }
 
-// Adapts the noise to how much the surprise changes between measurements. A manoeuvre gives a run
-// of similar surprises, so it isn't mistaken for noise.
-pub fn Filter.learn_noise(edit self, surprise: F64) {
-  change = surprise - replace(edit @last_surprise, surprise)
-  sample = min(change * change / 2.0, largest_noise_sample)
+// Adapts the noise to a sample of the sensor's error.
+pub fn Filter.learn_noise(edit self, error: F64) {
+  sample = min(error * error / (@noise * @noise), largest_noise_sample)
   @noise = max(@least_noise, @noise * (1.0 + noise_weight * (sample - 1.0)).sqrt())
 }
 

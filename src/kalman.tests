@@ -58,7 +58,7 @@ test "it learns the noise as it rises and falls" {
     for _ in 0..300 {
       measured = noise * rng.normal()
       filter.disturb([0.01])
-      filter.learn_noise(filter.surprise(measured))
+      filter.learn_noise(measured)
       filter.observe(measured)
     }
 

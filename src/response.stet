@@ -8,20 +8,31 @@ import ./motion { Motion }
 import ./settings { Settings, longest_lag, shortest_lag }
 
 // The states are the speed, the drive, the drag and the logarithm of the lag.
-pub type Response { filter: Filter<4> }
+pub type Response {
+  filter: Filter<4>,
+  last_surprise: F64 = 0.0,
+  // The lag to plan for, in seconds. It's longer than the estimate while that's unsure.
+  pub readonly cautious_lag: F64,
+}
 
 // The standard deviation of the lag's logarithm at first, and how far that drifts in a second.
 const first_lag_spread = 0.5
 const lag_drift = 0.02
+
+// The estimate swings while a first manoeuvre is under way, as lag and drag then look alike. The
+// lag that's planned for follows it with this time constant, in seconds.
+const lag_smoothing = 1.5
 
 // How far the drag drifts in a second, as a share of the comfortable acceleration. The drive has no
 // drift of its own, or the filter would fit a lag to the speed sensor's noise.
 const drag_drift = 0.04
 
 pub fn Response.new(settings: Settings, speed: F64) -> Response {
-  mean = [speed, 0.0, 0.0, max(settings.lag, shortest_lag).float_seconds().ln()]
+  lag = max(settings.lag, shortest_lag).float_seconds()
+  mean = [speed, 0.0, 0.0, lag.ln()]
   spreads = [settings.speed_noise, 0.0, 0.3 * settings.comfort_acceleration, first_lag_spread]
-  Response { filter: Filter<4>.new(mean, spreads, settings.speed_noise) }
+  filter = Filter<4>.new(mean, spreads, settings.speed_noise)
+  Response { filter, cautious_lag: lag * (1.0 + 2.0 * first_lag_spread) }
 }
 
 pub fn Response.motion(self) -> Motion {
@@ -40,9 +51,6 @@ pub fn Response.noise(self) -> F64 { @filter.noise }
 // In seconds.
 pub fn Response.lag(self) -> F64 { @filter.mean[3].exp() }
 
-// The lag to plan for, which is longer while the estimate is unsure.
-pub fn Response.cautious_lag(self) -> F64 { @lag() * (1.0 + @filter.spread(3)) }
-
 // Takes in the speed that resulted from applying a command for some seconds.
 pub fn Response.update(edit self, settings: Settings, command: F64, seconds: F64, speed: F64) {
   @apply(command, seconds)
@@ -54,10 +62,17 @@ pub fn Response.update(edit self, settings: Settings, command: F64, seconds: F64
   headroom = max(0.0, first_lag_spread - @filter.spread(3))
   @filter.disturb([0.0, 0.0, 0.0, min(lag_drift * seconds.sqrt(), headroom)])
 
-  @filter.learn_noise(@filter.surprise(speed))
+  // A fault in the model gives a run of similar surprises, so only their changes count as noise.
+  surprise = @filter.surprise(speed)
+  @filter.learn_noise(@noise() * (surprise - @last_surprise) / (2.0).sqrt())
+  @last_surprise = surprise
+
   @filter.observe(speed)
   @filter.mean[3] =
     @filter.mean[3].clamp(shortest_lag.float_seconds().ln(), longest_lag.float_seconds().ln())
+
+  cautious = @lag() * (1.0 + 2.0 * @filter.spread(3))
+  @cautious_lag = cautious + (@cautious_lag - cautious) * (-seconds / lag_smoothing).exp()
 }
 
 fn Response.apply(edit self, command: F64, seconds: F64) {

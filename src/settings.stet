@@ -7,7 +7,7 @@ pub data Settings {
   cruise_speed: F64 = 30.0,
   // The gap to leave at rest. The time gap adds to it.
   standstill_gap: F64 = 2.0,
-  min_time_gap: Duration = 1s,
+  min_time_gap: Duration = 1500ms,
   max_time_gap: Duration = 4s,
   comfort_acceleration: F64 = 1.5,
   comfort_braking: F64 = 3.0,

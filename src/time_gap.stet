@@ -1,8 +1,10 @@
 // Chooses the time gap. It widens promptly and shrinks slowly.
+import ./braking
 import ./settings { Settings }
 
 // What the time gap has to allow for. Times are in seconds.
 pub data Conditions {
+  speed: F64,
   reaction: F64,
   gap_noise: F64,
   speed_noise: F64,
@@ -20,11 +22,13 @@ const shrinking_divisor = 50
 
 // The time gap that suits the conditions, in seconds.
 pub fn wanted(settings: Settings, conditions: Conditions) -> F64 {
-  // Any closer than this, and ordinary driving would set off hard braking.
-  usual_notice = time_to_notice(settings, poor_noise * settings.gap_noise)
-  least = 1.3 * conditions.reaction + usual_notice
+  // Any closer than this, and ordinary driving would set off hard braking. Behind a leader that's
+  // slowing down, the follower is the faster of the two, which uses up a share of the time gap.
+  usual_notice = braking.time_to_notice(settings, poor_noise * settings.gap_noise)
+  needed = conditions.reaction + 1.5 * usual_notice + braking.handicap(settings, conditions.speed)
+  least = needed / (1.0 - 0.7 * settings.comfort_braking / settings.hard_braking)
 
-  late_notice = max(0.0, time_to_notice(settings, conditions.gap_noise) - usual_notice)
+  late_notice = max(0.0, braking.time_to_notice(settings, conditions.gap_noise) - usual_notice)
   speed_doubt = 3.0 * max(0.0, conditions.speed_noise - poor_noise * settings.speed_noise)
   poorness = 2.0 * late_notice + speed_doubt / settings.hard_braking + conditions.silence
   max(settings.min_time_gap.float_seconds(), least) + poorness
@@ -32,12 +36,7 @@ pub fn wanted(settings: Settings, conditions: Conditions) -> F64 {
 
 // The gap to leave at rest, where no time gap can make up for noise.
 pub fn at_rest(settings: Settings, gap_noise: F64) -> F64 {
-  settings.standstill_gap + 3.0 * max(0.0, gap_noise - poor_noise * settings.gap_noise)
-}
-
-// How long a leader's hard braking stays hidden in the noise.
-fn time_to_notice(settings: Settings, noise: F64) -> F64 {
-  (2.0 * noise / settings.leader_braking).sqrt()
+  max(settings.standstill_gap, settings.standstill_gap / 2.0 + 6.0 * gap_noise)
 }
 
 // The nearest time gap that the settings allow.

@@ -21,7 +21,7 @@ test "a bad setting is refused by name" {
     (Settings { cruise_speed: bad }, "cruise_speed"),
     (Settings { standstill_gap: bad }, "standstill_gap"),
     (Settings { min_time_gap: 0s }, "min_time_gap"),
-    (Settings { max_time_gap: 999ms }, "max_time_gap"),
+    (Settings { max_time_gap: 1499ms }, "max_time_gap"),
     (Settings { comfort_acceleration: bad }, "comfort_acceleration"),
     (Settings { comfort_braking: bad }, "comfort_braking"),
     (Settings { comfort_jerk: bad }, "comfort_jerk"),

@@ -1,0 +1,43 @@
+// The two distances that decide hard braking.
+import ./settings { Settings }
+
+// How far the follower goes if it keeps accelerating for its reaction time, and then brakes hard.
+// A first-order lag never takes it further than this plain delay does.
+pub fn stopping_distance(settings: Settings, speed: F64, acceleration: F64, reaction: F64) -> F64 {
+  start = max(speed, 0.0)
+  peak = start + max(acceleration, 0.0) * reaction
+  (start + peak) / 2.0 * reaction + peak * peak / (2.0 * settings.hard_braking)
+}
+
+// How far the follower can go, if a leader at this position and speed brakes as hard as it can.
+// Half of the standstill gap is kept in reserve.
+pub fn room(settings: Settings, position: F64, leader_speed: F64) -> F64 {
+  leader_distance = leader_speed * leader_speed.abs() / (2.0 * leader_braking(settings))
+  position + leader_distance - settings.standstill_gap / 2.0
+}
+
+// The room that's held back once hard braking has begun, so that it doesn't stutter on and off.
+pub fn release_reserve(speed: F64) -> F64 { 0.25 * max(speed, 0.0) }
+
+// How long a leader's hard braking stays hidden in the gap's noise, in seconds. It shows once the
+// leader has fallen back by two standard deviations.
+pub fn time_to_notice(settings: Settings, gap_noise: F64) -> F64 {
+  (4.0 * gap_noise / leader_braking(settings)).sqrt()
+}
+
+// How much more time gap it takes to follow a leader that has better brakes, in seconds.
+pub fn handicap(settings: Settings, speed: F64) -> F64 {
+  max(speed, 0.0) / 2.0 * (1.0 / settings.hard_braking - 1.0 / leader_braking(settings))
+}
+
+// If the follower had the better brakes, the two could touch on the way to stops that are apart.
+pub fn leader_braking(settings: Settings) -> F64 {
+  max(settings.leader_braking, settings.hard_braking)
+}
+
+expect stopping_distance(Settings {}, 20.0, 0.0, 0.5) == 10.0 + 25.0
+expect stopping_distance(Settings {}, 20.0, -3.0, 0.5) == 10.0 + 25.0
+expect stopping_distance(Settings {}, 18.0, 2.0, 1.0) == 19.0 + 25.0
+expect room(Settings {}, 30.0, 20.0) == 30.0 + 25.0 - 1.0
+expect room(Settings {}, 30.0, -4.0) == 30.0 - 1.0 - 1.0
+expect room(Settings { leader_braking: 2.0 }, 30.0, 20.0) == 30.0 + 25.0 - 1.0

@@ -1,0 +1,92 @@
+import following { Follower, Gap, Reading, Settings }
+import random
+import ../demo/line { Sensors }
+import ./helpers { command_of, ordinary_sensors, pair, run }
+
+test "it stops behind a leader that slams on its brakes" (seed: u16) {
+  set_time_limit(120s)
+  speed = each(3.0, 15.0, 29.0)
+  settings = each(
+    Settings {},
+    Settings { min_time_gap: 100ms },
+    Settings { hard_braking: 5.0, leader_braking: 9.0 },
+    Settings { period: 1s },
+  )
+
+  var line = pair(speed, 2.0 + 2.0 * speed, settings, each(0.0, 0.4, 0.9))
+  line.rng = random.new(seed)
+  line.sensors = each(Sensors {}, ordinary_sensors, Sensors { gap_noise: 0.5, speed_noise: 0.2 })
+  _ = run(edit line, 60s)
+  expect run(edit line, 30s, -settings.leader_braking).closest > 0.5
+}
+
+test "hard braking doesn't stutter" {
+  var line = pair(29.0, 46.0)
+  _ = run(edit line, 60s)
+  expect 1 <= run(edit line, 20s, -8.0).modes.count(mode => mode is :braking_hard) <= 3
+}
+
+test "it stops in time even if the sensor fails as the leader brakes" {
+  var line = pair(each(3.0, 15.0, 29.0), 40.0)
+  _ = run(edit line, 60s)
+  line.sensors.loss = 1.0
+  expect run(edit line, 20s, -8.0).closest > 0.5 and line.cars[0].vehicle.speed == 0.0
+}
+
+test "it stops for a parked vehicle that's suddenly revealed" {
+  var line = pair(25.0, 300.0, Settings { cruise_speed: 25.0 })
+  _ = run(edit line, 10s)
+  line.head_id = 99
+  line.head.speed = 0.0
+  line.head.position = line.cars[0].vehicle.position + 60.0
+  seen = run(edit line, 20s)
+  expect seen.modes.has(:braking_hard) and seen.closest > 0.5
+}
+
+test "a sudden short gap gets full braking at once, from the same leader or a new one" {
+  var follower = Follower.new()
+  for tick in 0..50 {
+    gap = Gap { leader: 1, distance: 40.0 }
+    _ = follower.step(Reading { time: tick * 100ms, speed: 20.0, ahead: :gap(gap) })
+  }
+
+  gap = Gap { leader: each(1, 2), distance: each(5.0, -1.0) }
+  command = follower.step(Reading { time: 5s, speed: 20.0, ahead: :gap(gap) })
+  expect command.mode == :braking_hard and command.acceleration == -8.0
+}
+
+fn drive_calmly(settings: Settings, gap: F64, lag: F64, seed: Int) -> Bool {
+  var line = pair(20.0, gap, settings, lag)
+  line.rng = random.new(seed)
+  for acceleration in [0.0, 0.0, 0.8, -2.0, 0.0, -1.5, 0.0, 1.2, 1.0, 0.0] {
+    if run(edit line, 10s, acceleration).modes.has(:braking_hard) { return false }
+  }
+
+  command_of(line).mode == :following
+}
+
+test "ordinary driving never sets off hard braking" (seed: u16) {
+  // Each starts no closer than its time gap, which is much wider for a truck behind a car.
+  truck = Settings { hard_braking: 5.0, leader_braking: 9.0 }
+  (settings, gap) = each((Settings {}, 50.0), (truck, 80.0))
+  expect drive_calmly(settings, gap, each(0.1, 0.4, 0.6), seed)
+}
+
+// Here the lag's estimate swings up to 1 s, two seconds in.
+expect drive_calmly(Settings {}, 50.0, 0.6, 2446)
+
+test "it allows for a lag that it hasn't had a chance to learn" {
+  var line = pair(29.0, 60.0, lag: 0.9)
+  line.rng = random.new(126)
+  _ = run(edit line, 60s)
+  expect run(edit line, 30s, -8.0).closest > 0.5
+}
+
+// This once crept up on the stopped leader, because it took the noise for the leader's motion.
+test "it keeps clear with one noisy reading a second" {
+  var line = pair(3.0, 8.0, Settings { period: 1s }, each(0.0, 0.4))
+  line.rng = random.new(156)
+  line.sensors = Sensors { gap_noise: 0.5, speed_noise: 0.2 }
+  _ = run(edit line, 60s)
+  expect run(edit line, 30s, -8.0).closest > 0.5
+}
