@@ -134,7 +134,7 @@ fn Follower.measured_motion(self, reading: Reading) -> Motion {
 
 fn Follower.decide(self, reading: Reading, elapsed: Duration) -> Command {
   // The time until a decision takes effect. After a late step, the next may be as late.
-  reaction = max(@settings.period, elapsed).float_seconds() + @response.cautious_lag
+  reaction = max(@settings.period, elapsed).float_seconds() + @response.cautious_lag()
   is_stale = @is_stale(reading.time)
   time_gap = @next_time_gap(reaction, elapsed, is_stale)
 

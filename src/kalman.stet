@@ -63,12 +63,20 @@ pub fn Filter.disturb(edit self, effect: [F64; n]) {
 // How many standard deviations a measurement is above what was expected.
 pub fn Filter.surprise(self, measured: F64) -> F64 { (measured - @mean[0]) / @expected_miss() }
 
+// How far the next measurement will move each state, for each unit that it's above the expected.
+pub fn Filter.gains(self) -> [F64; n] {
+  scale = @root[0][0] / (@expected_miss() * @expected_miss())
+  var gains = @root[0]
+  for edit gain in gains { gain *= scale }
+  gains
+}
+
 // Corrects the states by a measurement of the first.
 pub fn Filter.observe(edit self, measured: F64) {
-  gain = @surprise(measured) * @root[0][0] / @expected_miss()
+  miss = measured - @mean[0]
   shrinkage = @noise / @expected_miss()
-  for i in 0..n {
-    @mean[i] += gain * @root[0][i]
+  for i, gain in @gains() {
+    @mean[i] += gain * miss
     @root[0][i] *= shrinkage
   }
 }

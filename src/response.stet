@@ -1,102 +1,156 @@
 // Estimates how the follower's own vehicle responds to commands.
 //
 // The model is that the drive follows the command with a first-order lag, and that slopes and drag
-// add a slowly changing acceleration. An extended Kalman filter fits that to the measured speeds,
-// so it learns about the lag only when the command changes.
+// add a slowly changing acceleration. One model runs for each of a range of lags, and each is
+// believed according to how well it has predicted the speed. Unlike a filter that adjusts a single
+// lag, this can't be trapped by a wrong guess, and it stays unsure until the command has changed.
 import ./kalman { Filter }
 import ./motion { Motion }
 import ./settings { Settings, longest_lag, shortest_lag }
 
-// The states are the speed, the drive, the drag and the logarithm of the lag.
 pub type Response {
-  filter: Filter<4>,
+  models: [Model; model_count],
+  // Holds the models' average speed and drag. They all share its gains, which no lag affects.
+  filter: Filter<2>,
   last_surprise: F64 = 0.0,
-  // The lag to plan for, in seconds. It's longer than the estimate while that's unsure.
-  pub readonly cautious_lag: F64,
 }
 
-// The standard deviation of the lag's logarithm at first, and how far that drifts in a second.
-const first_lag_spread = 0.5
-const lag_drift = 0.02
+data Model {
+  lag: F64,
+  log_lag: F64,
+  speed: F64,
+  drive: F64 = 0.0,
+  drag: F64 = 0.0,
+  // How far its recent squared misses exceed the best model's.
+  misses: F64 = 0.0,
+  // The probability that this is the right model.
+  belief: F64 = 0.0,
+}
 
-// The estimate swings while a first manoeuvre is under way, as lag and drag then look alike. The
-// lag that's planned for follows it with this time constant, in seconds.
-const lag_smoothing = 1.5
+// Each lag is 22% longer than the last.
+const model_count = 32
 
-// How far the drag drifts in a second, as a share of the comfortable acceleration. The drive has no
-// drift of its own, or the filter would fit a lag to the speed sensor's noise.
+// The standard deviation of the logarithm of the settings' guess at the lag.
+const guess_spread = 0.5
+
+// The guess and the misses can count against a model only this much, as logarithms of the odds. So
+// evidence can overturn any guess, and new evidence can overturn old.
+const guess_limit = 12.0
+const misses_limit = 40.0
+
+// Misses are forgotten with this time constant, in seconds.
+const memory = 300.0
+
+// The least change of command that says anything about the lag, in m/s² for each m/s of noise.
+const least_change = 4.0
+
+// How far the drag drifts in a second, as a share of the comfortable acceleration.
 const drag_drift = 0.04
 
 pub fn Response.new(settings: Settings, speed: F64) -> Response {
-  lag = max(settings.lag, shortest_lag).float_seconds()
-  mean = [speed, 0.0, 0.0, lag.ln()]
-  spreads = [settings.speed_noise, 0.0, 0.3 * settings.comfort_acceleration, first_lag_spread]
-  filter = Filter<4>.new(mean, spreads, settings.speed_noise)
-  Response { filter, cautious_lag: lag * (1.0 + 2.0 * first_lag_spread) }
+  shortest = shortest_lag.float_seconds().ln()
+  longest = longest_lag.float_seconds().ln()
+  var models = [Model { lag: 0.0, log_lag: 0.0, speed }; model_count]
+  for i, edit model in models {
+    model.log_lag = shortest + (longest - shortest) * F64(i) / F64(model_count - 1)
+    model.lag = model.log_lag.exp()
+  }
+
+  spreads = [settings.speed_noise, 0.3 * settings.comfort_acceleration]
+  filter = Filter<2>.new([speed, 0.0], spreads, settings.speed_noise)
+  var response = Response { models, filter }
+  response.weigh(settings)
+  response
 }
 
 pub fn Response.motion(self) -> Motion {
-  speed = @filter.mean[0]
-  push = @filter.mean[1] + @drag()
-  is_held = speed <= 2.0 * @filter.noise and push < 0.0
-  Motion { speed, acceleration: if is_held { 0.0 } else { push } }
+  push = @average(model => model.drive) + @drag()
+  Motion { speed: @filter.mean[0], acceleration: if @is_at_rest() { max(push, 0.0) } else { push } }
 }
 
 // The acceleration that nobody commanded. It's negative uphill.
-pub fn Response.drag(self) -> F64 { @filter.mean[2] }
+pub fn Response.drag(self) -> F64 { @filter.mean[1] }
 
 // The standard deviation of the speed sensor's error.
 pub fn Response.noise(self) -> F64 { @filter.noise }
 
 // In seconds.
-pub fn Response.lag(self) -> F64 { @filter.mean[3].exp() }
+pub fn Response.lag(self) -> F64 { @average(model => model.log_lag).exp() }
+
+// The lag to plan for. It's longer while the estimate is unsure, and the true lag may always be
+// halfway to the next model's.
+pub fn Response.cautious_lag(self) -> F64 {
+  center = @average(model => model.log_lag)
+  spread = @average(model => (model.log_lag - center) * (model.log_lag - center)).sqrt()
+  center.exp() * (1.1 + 2.0 * spread)
+}
 
 // Takes in the speed that resulted from applying a command for some seconds.
 pub fn Response.update(edit self, settings: Settings, command: F64, seconds: F64, speed: F64) {
-  @apply(command, seconds)
+  for edit model in @models { model.apply(command, seconds) }
+  @filter.predict(@average_state(), [[1.0, seconds], [0.0, 1.0]])
+  drift = drag_drift * settings.comfort_acceleration * seconds.sqrt()
+  @filter.disturb([drift * seconds / 2.0, drift])
 
-  force = drag_drift * settings.comfort_acceleration * seconds.sqrt()
-  @filter.disturb([force * seconds / 2.0, 0.0, force, 0.0])
-
-  // However long the road is steady, we never know less about the lag than we did at first.
-  headroom = max(0.0, first_lag_spread - @filter.spread(3))
-  @filter.disturb([0.0, 0.0, 0.0, min(lag_drift * seconds.sqrt(), headroom)])
-
-  // A fault in the model gives a run of similar surprises, so only their changes count as noise.
+  // A fault in the models gives a run of similar surprises, so only their changes count as noise.
   surprise = @filter.surprise(speed)
   @filter.learn_noise(@noise() * (surprise - @last_surprise) / (2.0).sqrt())
   @last_surprise = surprise
 
-  @filter.observe(speed)
-  @filter.mean[3] =
-    @filter.mean[3].clamp(shortest_lag.float_seconds().ln(), longest_lag.float_seconds().ln())
+  // Brakes hold a vehicle at rest, where its speed says nothing about its lag or the drag.
+  is_moving = not @is_at_rest()
 
-  cautious = @lag() * (1.0 + 2.0 * @filter.spread(3))
-  @cautious_lag = cautious + (@cautious_lag - cautious) * (-seconds / lag_smoothing).exp()
-}
+  // Small changes of command are mostly the follower chasing its own sensor's noise. Learning from
+  // those would make the lag look shorter than it is.
+  usual_command = @models[model_count - 1].drive
+  is_telling = is_moving and (command - usual_command).abs() > least_change * @noise()
 
-fn Response.apply(edit self, command: F64, seconds: F64) {
-  [speed, drive, drag, log_lag] = @filter.mean
-  lag = @lag()
-  shortfall = drive - command
-  remaining = (-seconds / lag).exp()
-  lingering = lag * (1.0 - remaining)
-  new_speed = speed + (command + drag) * seconds + shortfall * lingering
-
-  // Brakes hold a vehicle at rest, where its speed says nothing about the other states.
-  speed_slopes = if new_speed > 0.0 {
-    [1.0, lingering, seconds, shortfall * (lingering - seconds * remaining)]
-  } else {
-    [0.0; 4]
+  [speed_gain, drag_gain] = @filter.gains()
+  fading = (-seconds / memory).exp()
+  for edit model in @models {
+    miss = speed - model.speed
+    model.speed += speed_gain * miss
+    if is_moving { model.drag += drag_gain * miss }
+    model.misses *= fading
+    if is_telling { model.misses += (1.0 - speed_gain) * miss * miss }
   }
 
-  @filter.predict(
-    [max(new_speed, 0.0), command + shortfall * remaining, drag, log_lag],
-    [
-      speed_slopes,
-      [0.0, remaining, 0.0, shortfall * remaining * seconds / lag],
-      [0.0, 0.0, 1.0, 0.0],
-      [0.0, 0.0, 0.0, 1.0],
-    ],
-  )
+  @filter.observe(speed)
+  @weigh(settings)
+  @filter.mean = @average_state()
+}
+
+fn Model.apply(edit self, command: F64, seconds: F64) {
+  shortfall = @drive - command
+  remaining = (-seconds / @lag).exp()
+  gained = (command + @drag) * seconds + shortfall * @lag * (1.0 - remaining)
+  @speed = max(@speed + gained, 0.0)
+  @drive = command + shortfall * remaining
+}
+
+// Applies Bayes' rule. Old misses are judged by the present noise, so those from before the noise
+// was known count for no more than they should. All count for half, as no vehicle fits exactly.
+fn Response.weigh(edit self, settings: Settings) {
+  guess = max(settings.lag, shortest_lag).float_seconds().ln()
+  scale = 4.0 * @noise() * @noise()
+  var best = F64.infinity()
+  for model in @models { best = min(best, model.misses) }
+  for edit model in @models {
+    model.misses = min(model.misses - best, misses_limit * scale)
+    distance = (model.log_lag - guess) / guess_spread
+    model.belief = (-min(distance * distance / 2.0, guess_limit) - model.misses / scale).exp()
+  }
+
+  total = @models.sum(model => model.belief)
+  for edit model in @models { model.belief /= total }
+}
+
+fn Response.is_at_rest(self) -> Bool { @filter.mean[0] <= 2.0 * @noise() }
+
+fn Response.average_state(self) -> [F64; 2] {
+  [@average(model => model.speed), @average(model => model.drag)]
+}
+
+fn Response.average(self, value: fn(Model) -> F64) -> F64 {
+  @models.sum(model => model.belief * value(model))
 }

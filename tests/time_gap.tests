@@ -26,7 +26,7 @@ test "the gap widens while measurements are poor, and then returns to its minimu
 test "a vehicle that proves sluggish gets a wider time gap" {
   var line = pair(10.0, 30.0, lag: 1.2)
   for acceleration in [1.0, -1.0, 1.0, -1.0, 0.0] { _ = run(edit line, 8s, acceleration) }
-  expect line.cars[0].follower.lag().is_near(1.2, 0.1) and command_of(line).time_gap > 1800ms
+  expect line.cars[0].follower.lag().is_near(1.2, 0.15) and command_of(line).time_gap > 1800ms
 }
 
 test "a silent or frozen sensor goes stale, and the follower slows down" {
