@@ -18,6 +18,7 @@ pub type BadSetting = setup.BadSetting
 pub type Reading = readings.Reading
 pub type Ahead = readings.Ahead
 pub type Gap = readings.Gap
+pub type Message = readings.Message
 pub type BadReading = readings.BadReading
 pub type Mode = comfort.Mode
 
@@ -36,7 +37,14 @@ pub data Command {
 }
 
 // What's estimated about the leader, as of the last step.
-pub data LeaderEstimate { id: Int, gap: F64, speed: F64, acceleration: F64 }
+pub data LeaderEstimate {
+  id: Int,
+  gap: F64,
+  speed: F64,
+  acceleration: F64,
+  // Whether the speed and acceleration come from a message, and not from the gaps.
+  is_announced: Bool,
+}
 
 pub type Follower {
   pub readonly settings: Settings,
@@ -78,7 +86,10 @@ pub fn Follower.step(edit self, reading: Reading) -> Command fails BadReading {
 
   // A new leader's estimates come from this reading and our own motion alone.
   claim if succeeds and reading.ahead is :gap(gap) and (old @leader)?.id != gap.leader {
-    identical(@leader, some(Leader.new(@settings, gap, reading.time, @measured_motion(reading))))
+    identical(
+      @leader,
+      some(Leader.new(@settings, gap, reading.message, reading.time, @measured_motion(reading))),
+    )
   }
 
   if reading.problem(@time) is some(problem) { fail problem }
@@ -99,8 +110,9 @@ pub fn Follower.lag(self) -> F64 { @response.lag() }
 pub fn Follower.leader_estimate(self) -> LeaderEstimate? {
   leader = try @leader
   time = try @time
-  Motion { speed, acceleration } = leader.motion(time)
-  LeaderEstimate { id: leader.id, gap: leader.gap(time), speed, acceleration }
+  Motion { speed, acceleration } = leader.motion(@settings, time)
+  is_announced = leader.announced_motion(@settings, time) is not none
+  LeaderEstimate { id: leader.id, gap: leader.gap(time), speed, acceleration, is_announced }
 }
 
 fn Follower.estimate_self(edit self, reading: Reading, elapsed: Duration) {
@@ -119,10 +131,11 @@ fn Follower.estimate_leader(edit self, reading: Reading, elapsed: Duration) {
       @clear_at = reading.time
     }
     :gap(gap) if @leader?.id != gap.leader =>
-      @leader = Leader.new(@settings, gap, reading.time, own)
+      @leader = Leader.new(@settings, gap, reading.message, reading.time, own)
     :gap(_) | :unknown => if edit @leader is some(leader) {
       leader.approach((@speed + reading.speed) / 2.0 * elapsed.float_seconds())
       if reading.ahead is :gap(gap) { leader.measure(@settings, gap, reading.time, own) }
+      leader.hear(reading.message, reading.time)
       leader.note_silence(@settings, reading.time, elapsed)
     }
   }
@@ -134,7 +147,7 @@ fn Follower.measured_motion(self, reading: Reading) -> Motion {
 
 fn Follower.decide(self, reading: Reading, elapsed: Duration) -> Command {
   // The time until a decision takes effect. After a late step, the next may be as late.
-  reaction = max(@settings.period, elapsed).float_seconds() + @response.cautious_lag()
+  reaction = max(@settings.period, elapsed).float_seconds() + @response.cautious_lag
   is_stale = @is_stale(reading.time)
   time_gap = @next_time_gap(reaction, elapsed, is_stale)
 
@@ -195,8 +208,8 @@ fn Follower.plan(self, time: Duration, time_gap: Duration, reaction: F64) -> Pla
     rest_gap = time_gaps.at_rest(@settings, leader.noise())
     scene = Scene {
       own,
-      leader: leader.motion(time),
-      is_leader_parked: leader.seems_parked(time),
+      leader: leader.motion(@settings, time),
+      is_leader_parked: leader.seems_parked(@settings, time),
       gap: leader.gap(time),
       wanted_gap: rest_gap + time_gap.float_seconds() * max(own.speed, 0.0),
       time_gap: time_gap.float_seconds(),

@@ -1,5 +1,5 @@
 // A simulated line of followers behind one vehicle, for the demo and the tests.
-import following { Ahead, Command, Follower, Gap, Reading, Settings }
+import following { Ahead, Command, Follower, Gap, Message, Reading, Settings }
 import random
 import ./vehicle { Vehicle }
 
@@ -9,6 +9,8 @@ pub data Sensors {
   speed_noise: F64 = 0.0,
   // The share of gaps that are lost.
   loss: F64 = 0.0,
+  // Whether each vehicle tells the next what it's doing.
+  has_radio: Bool = false,
 }
 
 pub data Car { vehicle: Vehicle, follower: Follower, command: Command? = none }
@@ -57,7 +59,13 @@ fn Line.sense(edit self, car: Int) -> Reading {
   distance = @gap(car) + @sensors.gap_noise * @rng.normal()
   speed = @cars[car].vehicle.speed + @sensors.speed_noise * @rng.normal()
   ahead: Ahead = if @rng.chance(@sensors.loss) { :unknown } else { :gap(Gap { leader, distance }) }
-  Reading { time: @time, speed, ahead }
+  message = Message {
+    sender: leader,
+    speed: @leader_of(car).speed,
+    acceleration: @leader_of(car).acceleration(),
+  }
+
+  Reading { time: @time, speed, ahead, message: if @sensors.has_radio { message } else { none } }
 }
 
 fn Line.leader_of(self, car: Int) -> Vehicle {

@@ -23,3 +23,7 @@ pub fn Vehicle.advance(edit self, command: F64, elapsed: Duration) {
     @speed = speed
   }
 }
+
+pub fn Vehicle.acceleration(self) -> F64 {
+  if @speed > 0.0 { @drive + @slope } else { max(0.0, @drive + @slope) }
+}

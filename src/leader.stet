@@ -2,7 +2,7 @@
 import ./braking
 import ./kalman { Filter }
 import ./motion { Motion }
-import ./reading { Gap }
+import ./reading { Gap, Message }
 import ./scatter { Scatter }
 import ./settings { Settings }
 
@@ -17,6 +17,7 @@ pub type Leader {
   travelled: F64 = 0.0,
   scatter: Scatter,
   sighting: Sighting,
+  heard: Heard? = none,
   // The last gap's surprise if it was set aside as an outlier, and otherwise zero.
   outlier: F64 = 0.0,
   // The greatest age that the gap has had lately, in seconds.
@@ -26,6 +27,8 @@ pub type Leader {
 // What the last trusted gap showed. It isn't extrapolated, as the leader may have been braking
 // since.
 data Sighting { position: F64, speed: F64, speed_spread: F64 }
+
+data Heard { sent_at: Duration, motion: Motion }
 
 // How far a leader's acceleration drifts in a second, as a share of its hardest braking.
 const acceleration_drift = 0.125
@@ -37,20 +40,28 @@ const outlier_surprise = 4.0
 const silence_memory = 30.0
 
 // One gap says nothing about speed, so the leader is taken to match ours until the second.
-pub fn Leader.new(settings: Settings, gap: Gap, time: Duration, own: Motion) -> Leader {
-  mean = [position_of(gap, own), own.speed, 0.0]
+pub fn Leader.new(
+  settings: Settings,
+  gap: Gap,
+  message: Message?,
+  time: Duration,
+  own: Motion,
+) -> Leader {
+  position = position_of(gap, own)
   speed_spread = max(settings.cruise_speed, own.speed) / 3.0
   spreads = [settings.gap_noise, speed_spread, settings.leader_braking / 4.0]
-  filter = Filter<3>.new(mean, spreads, settings.gap_noise)
-  Leader {
+  var leader = Leader {
     id: gap.leader,
-    filter,
+    filter: Filter<3>.new([position, own.speed, 0.0], spreads, settings.gap_noise),
     measured_at: time - gap.age,
     first_seen_at: time,
-    scatter: Scatter.new(time - gap.age, mean[0]),
-    sighting: Sighting { position: mean[0], speed: own.speed, speed_spread },
+    scatter: Scatter.new(time - gap.age, position),
+    sighting: Sighting { position, speed: own.speed, speed_spread },
     silence: gap.age.float_seconds(),
   }
+
+  leader.hear(message, time)
+  leader
 }
 
 pub fn Leader.gap(self, time: Duration) -> F64 {
@@ -58,20 +69,32 @@ pub fn Leader.gap(self, time: Duration) -> F64 {
   @filter.mean[0] + since - @travelled
 }
 
-pub fn Leader.motion(self, time: Duration) -> Motion {
-  @measured_motion().after((time - @measured_at).float_seconds())
+pub fn Leader.motion(self, settings: Settings, time: Duration) -> Motion {
+  @announced_motion(settings, time) else @observed_motion(time)
+}
+
+// The motion that the leader's last message gives, if that's fresh and believable. Messages stay
+// out of the filter, so that the gaps are an independent check on them. It's safe to believe a
+// leader that claims to be slower than it looks, and that's how its braking is noticed early.
+pub fn Leader.announced_motion(self, settings: Settings, time: Duration) -> Motion? {
+  heard = try @heard
+  if time - heard.sent_at > settings.stale_after { return none }
+  announced = heard.motion.after((time - heard.sent_at).float_seconds())
+  observed = @observed_motion(time)
+  if announced.speed > observed.speed + 3.0 * @filter.spread(1) { return none }
+  if announced.acceleration > observed.acceleration + 3.0 * @filter.spread(2) { return none }
+  announced
 }
 
 // How far the follower can go, if the leader has braked as hard as it can since it was last seen.
+// A message can take room away, but never add any.
 pub fn Leader.room(self, settings: Settings, time: Duration) -> F64 {
-  // Braking that has only just begun doesn't show in the estimate yet.
-  hidden = braking.leader_braking(settings) * braking.time_to_notice(settings, @noise())
-
   // A new leader's speed gets the benefit of the doubt, or each lane change would mean hard
   // braking.
   is_new = time - @first_seen_at <= settings.stale_after
-  doubt = if is_new { hidden } else { hidden + 2.0 * @sighting.speed_spread }
-  speed = @sighting.speed - doubt.clamp(0.0, max(@sighting.speed, 0.0))
+  doubt = @hidden_speed(settings) + if is_new { 0.0 } else { 2.0 * @sighting.speed_spread }
+  var speed = @sighting.speed - doubt.clamp(0.0, max(@sighting.speed, 0.0))
+  if @announced_motion(settings, time) is some(announced) { speed = min(speed, announced.speed) }
   braking.room(settings, @sighting.position - @travelled, speed)
 }
 
@@ -79,8 +102,25 @@ pub fn Leader.room(self, settings: Settings, time: Duration) -> F64 {
 pub fn Leader.noise(self) -> F64 { @filter.noise }
 
 // Whether the leader's speed is too small to tell from noise.
-pub fn Leader.seems_parked(self, time: Duration) -> Bool {
-  @motion(time).speed.abs() <= 2.0 * @filter.spread(1)
+pub fn Leader.seems_parked(self, settings: Settings, time: Duration) -> Bool {
+  if @announced_motion(settings, time) is some(announced) {
+    return announced.speed.abs() <= 2.0 * settings.speed_noise
+  }
+
+  // A new leader's spread is wide, which is no reason to think that it's parked.
+  @observed_motion(time).speed.abs() <= min(2.0 * @filter.spread(1), @hidden_speed(settings))
+}
+
+// Keeps a message if it's this leader's latest.
+pub fn Leader.hear(edit self, received: Message?, time: Duration) {
+  message = received else return
+  if message.sender != @id or message.is_garbled() { return }
+  sent_at = time - message.age
+  if @heard is some(last) and sent_at < last.sent_at { return }
+  @heard = Heard {
+    sent_at,
+    motion: Motion { speed: message.speed, acceleration: message.acceleration },
+  }
 }
 
 // Accounts for the distance that the follower has moved.
@@ -138,6 +178,15 @@ fn Leader.predict(edit self, settings: Settings, seconds: F64) {
 
   drift = acceleration_drift * settings.leader_braking * seconds.sqrt()
   @filter.disturb([drift * seconds * seconds / 6.0, drift * seconds / 2.0, drift])
+}
+
+// The speed that the leader can lose by braking before that shows in its gaps.
+fn Leader.hidden_speed(self, settings: Settings) -> F64 {
+  braking.leader_braking(settings) * braking.time_to_notice(settings, @noise())
+}
+
+fn Leader.observed_motion(self, time: Duration) -> Motion {
+  @measured_motion().after((time - @measured_at).float_seconds())
 }
 
 fn Leader.measured_motion(self) -> Motion {

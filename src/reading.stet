@@ -7,6 +7,7 @@ pub data Reading {
   // The follower's own speed.
   speed: F64,
   ahead: Ahead,
+  message: Message? = none,
 }
 
 // What the gap sensor reports.
@@ -24,6 +25,21 @@ pub data Gap {
   distance: F64,
   // How long before the reading's time it was measured.
   age: Duration = 0s,
+}
+
+// What a vehicle says about itself.
+pub data Message {
+  // A message counts only if this is the leader's identifier.
+  sender: Int,
+  speed: F64,
+  acceleration: F64,
+  // How long before the reading's time it was sent.
+  age: Duration = 0s,
+}
+
+// A garbled message is dropped, and not refused, so that no other vehicle can make a step fail.
+pub fn Message.is_garbled(self) -> Bool {
+  not (is_in_range(@speed) and is_in_range(@acceleration) and @age >= 0s)
 }
 
 // Says which part of a reading was refused.

@@ -13,6 +13,8 @@ pub type Response {
   // Holds the models' average speed and drag. They all share its gains, which no lag affects.
   filter: Filter<2>,
   last_surprise: F64 = 0.0,
+  // The lag to plan for, in seconds.
+  pub readonly cautious_lag: F64 = 0.0,
 }
 
 data Model {
@@ -41,6 +43,10 @@ const misses_limit = 40.0
 // Misses are forgotten with this time constant, in seconds.
 const memory = 300.0
 
+// Beliefs swing during a first manoeuvre, when lag and drag look alike. The lag that's planned for
+// follows them with this time constant, in seconds.
+const smoothing = 1.5
+
 // The least change of command that says anything about the lag, in m/s² for each m/s of noise.
 const least_change = 4.0
 
@@ -60,6 +66,7 @@ pub fn Response.new(settings: Settings, speed: F64) -> Response {
   filter = Filter<2>.new([speed, 0.0], spreads, settings.speed_noise)
   var response = Response { models, filter }
   response.weigh(settings)
+  response.cautious_lag = response.longest_likely_lag()
   response
 }
 
@@ -77,9 +84,9 @@ pub fn Response.noise(self) -> F64 { @filter.noise }
 // In seconds.
 pub fn Response.lag(self) -> F64 { @average(model => model.log_lag).exp() }
 
-// The lag to plan for. It's longer while the estimate is unsure, and the true lag may always be
-// halfway to the next model's.
-pub fn Response.cautious_lag(self) -> F64 {
+// This is longer than the estimate while that's unsure, and the true lag may always be halfway to
+// the next model's.
+fn Response.longest_likely_lag(self) -> F64 {
   center = @average(model => model.log_lag)
   spread = @average(model => (model.log_lag - center) * (model.log_lag - center)).sqrt()
   center.exp() * (1.1 + 2.0 * spread)
@@ -118,6 +125,7 @@ pub fn Response.update(edit self, settings: Settings, command: F64, seconds: F64
   @filter.observe(speed)
   @weigh(settings)
   @filter.mean = @average_state()
+  @cautious_lag += (@longest_likely_lag() - @cautious_lag) * (1.0 - (-seconds / smoothing).exp())
 }
 
 fn Model.apply(edit self, command: F64, seconds: F64) {

@@ -25,7 +25,7 @@ test "it learns the lag and the slope from noisy speeds" {
 
 test "a steady speed teaches it nothing about the lag" {
   response = learn(Vehicle { speed: 20.0, lag: 1.0 }, List.filled(100, 0.0), 0.05)
-  expect response.lag().is_near(0.4, 0.05) and response.cautious_lag() > 0.55
+  expect response.lag().is_near(0.4, 0.05) and response.cautious_lag > 0.55
 }
 
 test "holding the brakes at rest isn't mistaken for a lag or a slope" {
@@ -60,7 +60,7 @@ test "chasing the speed sensor's noise doesn't make the lag look short" {
       response.update(Settings {}, command, 0.1, car.speed + noise * rng.normal())
     }
 
-    response.cautious_lag()
+    response.cautious_lag
   })
 
   // It starts at 0.84.

@@ -3,21 +3,43 @@ import random
 import ../demo/line { Sensors }
 import ./helpers { command_of, ordinary_sensors, pair, run }
 
-test "it stops behind a leader that slams on its brakes" (seed: u16) {
-  set_time_limit(120s)
-  speed = each(3.0, 15.0, 29.0)
-  settings = each(
-    Settings {},
-    Settings { min_time_gap: 100ms },
-    Settings { hard_braking: 5.0, leader_braking: 9.0 },
-    Settings { period: 1s },
-  )
+const all_settings = [
+  Settings {},
+  Settings { min_time_gap: 100ms },
+  Settings { hard_braking: 5.0, leader_braking: 9.0 },
+  Settings { period: 1s },
+]
 
-  var line = pair(speed, 2.0 + 2.0 * speed, settings, each(0.0, 0.4, 0.9))
+const all_sensors = [Sensors {}, ordinary_sensors, Sensors { gap_noise: 0.5, speed_noise: 0.2 }]
+
+type Speed = Int where 1 <= it <= 29
+type Tenths = Int where 0 <= it <= 9
+
+// The leader drives steadily for a minute, and then brakes as hard as it can. The true lag is up to
+// 0.9 s, and the follower's guess is 0.4 s.
+fn closest_in_emergency(
+  settings: Settings,
+  sensors: Sensors,
+  speed: Speed,
+  lag: Tenths,
+  seed: Int,
+) -> F64 {
+  var line = pair(F64(speed), 2.0 + 2.0 * F64(speed), settings, F64(lag) / 10.0)
   line.rng = random.new(seed)
-  line.sensors = each(Sensors {}, ordinary_sensors, Sensors { gap_noise: 0.5, speed_noise: 0.2 })
+  line.sensors = sensors
   _ = run(edit line, 60s)
-  expect run(edit line, 30s, -settings.leader_braking).closest > 0.5
+  run(edit line, 30s, -settings.leader_braking).closest
+}
+
+test "it stops behind a leader that slams on its brakes" {
+  sensors = Sensors { ..each(all_sensors), has_radio: each(false, true) }
+  expect closest_in_emergency(each(all_settings), sensors, each(3, 15, 29), each(0, 4, 9), 1) > 0.5
+}
+
+test "it does so whatever the noise" (speed: Speed, lag: Tenths, has_radio: Bool, seed: u16) {
+  set_time_limit(120s)
+  sensors = Sensors { ..each(all_sensors), has_radio }
+  expect closest_in_emergency(each(all_settings), sensors, speed, lag, seed) > 0.5
 }
 
 test "hard braking doesn't stutter" {
@@ -72,12 +94,21 @@ test "ordinary driving never sets off hard braking" (seed: u16) {
   expect drive_calmly(settings, gap, each(0.1, 0.4, 0.6), seed)
 }
 
-// Here the lag's estimate swings up to 1 s, two seconds in.
+// In these, the lag's estimate swings up two seconds in.
 expect drive_calmly(Settings {}, 50.0, 0.6, 2446)
+expect drive_calmly(Settings {}, 50.0, 0.6, 571)
 
 test "it allows for a lag that it hasn't had a chance to learn" {
-  var line = pair(29.0, 60.0, lag: 0.9)
-  line.rng = random.new(126)
+  (seed, speed, sensors) = each(
+    (126, 29.0, ordinary_sensors),
+    (153, 29.0, ordinary_sensors),
+    (118, 15.0, Sensors { gap_noise: 0.5, speed_noise: 0.2 }),
+  )
+
+  var line = pair(speed, 2.0 + 2.0 * speed, lag: 0.9)
+  line.rng = random.new(seed)
+  line.sensors = sensors
+  line.sensors.has_radio = each(false, true)
   _ = run(edit line, 60s)
   expect run(edit line, 30s, -8.0).closest > 0.5
 }
