@@ -10,6 +10,7 @@ import ./src/leader { Leader }
 import ./src/motion { Motion }
 import ./src/reading as readings
 import ./src/response { Response }
+import ./src/ripple { Sample }
 import ./src/settings as setup
 import ./src/time_gap as time_gaps { Conditions }
 
@@ -44,6 +45,9 @@ pub data LeaderEstimate {
   acceleration: F64,
   // Whether the speed and acceleration come from a message, and not from the gaps.
   is_announced: Bool,
+  // How many times more the follower's speed ripples than the leader's. Above 1, it's amplifying.
+  // This is none unless it's following a leader whose ripple stands out from the noise.
+  ripple_gain: F64?,
 }
 
 pub type Follower {
@@ -112,7 +116,14 @@ pub fn Follower.leader_estimate(self) -> LeaderEstimate? {
   time = try @time
   Motion { speed, acceleration } = leader.motion(@settings, time)
   is_announced = leader.announced_motion(@settings, time) is not none
-  LeaderEstimate { id: leader.id, gap: leader.gap(time), speed, acceleration, is_announced }
+  LeaderEstimate {
+    id: leader.id,
+    gap: leader.gap(time),
+    speed,
+    acceleration,
+    is_announced,
+    ripple_gain: leader.ripple.gain,
+  }
 }
 
 fn Follower.estimate_self(edit self, reading: Reading, elapsed: Duration) {
@@ -137,8 +148,25 @@ fn Follower.estimate_leader(edit self, reading: Reading, elapsed: Duration) {
       if reading.ahead is :gap(gap) { leader.measure(@settings, gap, reading.time, own) }
       leader.hear(reading.message, reading.time)
       leader.note_silence(@settings, reading.time, elapsed)
+      @measure_ripple(reading, elapsed)
     }
   }
+}
+
+fn Follower.measure_ripple(edit self, reading: Reading, elapsed: Duration) {
+  is_led = @command.mode is not :cruising and not @is_stale(reading.time)
+  edit leader = @leader else return
+  sample = Sample {
+    speed: reading.speed,
+    gap: leader.gap(reading.time),
+    wanted_gap: time_gaps.distance(@settings, @command.time_gap, reading.speed, leader.noise()),
+    time_gap: @command.time_gap.float_seconds(),
+    gap_noise: leader.noise(),
+    is_led,
+  }
+
+  largest_margin = (@settings.max_time_gap - @settings.min_time_gap).float_seconds()
+  leader.ripple.update(sample, elapsed.float_seconds(), largest_margin)
 }
 
 fn Follower.measured_motion(self, reading: Reading) -> Motion {
@@ -187,6 +215,7 @@ fn Follower.next_time_gap(self, reaction: F64, elapsed: Duration, is_stale: Bool
     gap_noise: if @leader is some(leader) { leader.noise() } else { @settings.gap_noise },
     speed_noise: @response.noise(),
     silence: @leader?.silence else 0.0,
+    ripple_margin: if @leader is some(leader) { leader.ripple.margin } else { 0.0 },
   }
 
   target = time_gaps.allowed(@settings, time_gaps.wanted(@settings, conditions))
@@ -205,13 +234,12 @@ fn Follower.plan(self, time: Duration, time_gap: Duration, reaction: F64) -> Pla
   }
 
   if @leader is some(leader) {
-    rest_gap = time_gaps.at_rest(@settings, leader.noise())
     scene = Scene {
       own,
       leader: leader.motion(@settings, time),
       is_leader_parked: leader.seems_parked(@settings, time),
       gap: leader.gap(time),
-      wanted_gap: rest_gap + time_gap.float_seconds() * max(own.speed, 0.0),
+      wanted_gap: time_gaps.distance(@settings, time_gap, own.speed, leader.noise()),
       time_gap: time_gap.float_seconds(),
       lag: @response.lag(),
       reaction,

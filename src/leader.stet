@@ -3,6 +3,7 @@ import ./braking
 import ./kalman { Filter }
 import ./motion { Motion }
 import ./reading { Gap, Message }
+import ./ripple { Ripple }
 import ./scatter { Scatter }
 import ./settings { Settings }
 
@@ -22,6 +23,7 @@ pub type Leader {
   outlier: F64 = 0.0,
   // The greatest age that the gap has had lately, in seconds.
   pub readonly silence: F64,
+  pub ripple: Ripple = Ripple.new(),
 }
 
 // What the last trusted gap showed. It isn't extrapolated, as the leader may have been braking

@@ -10,6 +10,7 @@ pub data Conditions {
   speed_noise: F64,
   // The greatest age that the leader's gap has had lately.
   silence: F64,
+  ripple_margin: F64,
 }
 
 // Noise is poor once it's this many times what the settings expect. Its estimate wavers by less.
@@ -31,12 +32,13 @@ pub fn wanted(settings: Settings, conditions: Conditions) -> F64 {
   late_notice = max(0.0, braking.time_to_notice(settings, conditions.gap_noise) - usual_notice)
   speed_doubt = 3.0 * max(0.0, conditions.speed_noise - poor_noise * settings.speed_noise)
   poorness = 2.0 * late_notice + speed_doubt / settings.hard_braking + conditions.silence
-  max(settings.min_time_gap.float_seconds(), least) + poorness
+  max(settings.min_time_gap.float_seconds(), least) + poorness + conditions.ripple_margin
 }
 
-// The gap to leave at rest, where no time gap can make up for noise.
-pub fn at_rest(settings: Settings, gap_noise: F64) -> F64 {
-  max(settings.standstill_gap, settings.standstill_gap / 2.0 + 6.0 * gap_noise)
+// The gap to leave. At rest no time gap can make up for noise, so the standstill gap grows instead.
+pub fn distance(settings: Settings, time_gap: Duration, speed: F64, gap_noise: F64) -> F64 {
+  at_rest = max(settings.standstill_gap, settings.standstill_gap / 2.0 + 6.0 * gap_noise)
+  at_rest + time_gap.float_seconds() * max(speed, 0.0)
 }
 
 // The nearest time gap that the settings allow.

@@ -1,0 +1,106 @@
+// Measures whether the follower's speed ripples more than its leader's, and keeps a margin on the
+// time gap that grows while it does.
+
+pub type Ripple {
+  // This is none unless the follower has settled behind the leader.
+  swings: Swings? = none,
+  // How many seconds it is since the follower was last led.
+  unled_for: F64 = 0.0,
+  // The mean squares of the two vehicles' swings.
+  own_power: F64 = 0.0,
+  leader_power: F64 = 0.0,
+  // A ripple takes a time gap to reach the follower, so the leader's power is compared that much
+  // later. Otherwise every ripple would look amplified as it died away.
+  arriving_power: F64 = 0.0,
+  // How many times larger the follower's ripple is. It's none if the leader has none to speak of.
+  pub readonly gain: F64? = none,
+  // In seconds.
+  pub readonly margin: F64 = 0.0,
+}
+
+// One step of following. The time gap is in seconds.
+pub data Sample {
+  speed: F64,
+  gap: F64,
+  wanted_gap: F64,
+  time_gap: F64,
+  gap_noise: F64,
+  // This is false while the follower is cruising or its readings are stale.
+  is_led: Bool = true,
+}
+
+data Swings { own: Swing, leader: Swing, last: Sample }
+
+// A band-pass filter, which leaves out both noise and the average speed.
+data Swing { quick: F64, slow: F64 }
+
+// These time constants are in seconds. They pass ripples with periods of about 5 to 50 s.
+const quick_time = 0.8
+const slow_time = 8.0
+const power_time = 15.0
+
+// A large wave takes the follower up to its cruise speed for a while. After this many seconds,
+// though, the leader has got away.
+const longest_unled = 20.0
+
+// The margin grows above one gain and decays below the other, by so many seconds each second.
+const growing_gain = 1.01
+const decaying_gain = 0.97
+const growth = 0.02
+const decay = 0.004
+
+pub fn Ripple.new() -> Ripple { Ripple {} }
+
+pub fn Ripple.update(edit self, sample: Sample, seconds: F64, largest_margin: F64) {
+  (own, leader) = @measure_swings(sample, seconds)
+  @own_power = smooth(@own_power, own * own, seconds / power_time)
+  @leader_power = smooth(@leader_power, leader * leader, seconds / power_time)
+  @arriving_power = smooth(@arriving_power, @leader_power, seconds / sample.time_gap)
+
+  is_clear = @swings is not none and @arriving_power.sqrt() > 2.0 * sample.gap_noise
+  @gain = if is_clear { (@own_power / @arriving_power).sqrt() } else { none }
+
+  rate = match @gain {
+    some(gain) if gain > growing_gain => growth
+    some(gain) if gain > decaying_gain => 0.0
+    else => -decay
+  }
+
+  @margin = (@margin + rate * seconds).clamp(0.0, largest_margin)
+}
+
+// Returns how far the follower's speed and the leader's are from their averages.
+fn Ripple.measure_swings(edit self, now: Sample, seconds: F64) -> (F64, F64) {
+  @unled_for = if now.is_led { 0.0 } else { @unled_for + seconds }
+  if @unled_for > longest_unled {
+    @swings = none
+    return (0.0, 0.0)
+  }
+
+  // Closing in on a leader, or dropping back from one, isn't a ripple.
+  edit swings = @swings else {
+    if (now.gap - now.wanted_gap).abs() <= 0.05 * now.wanted_gap {
+      level = Swing { quick: now.speed, slow: now.speed }
+      @swings = Swings { own: level, leader: level, last: now }
+    }
+
+    return (0.0, 0.0)
+  }
+
+  // The leader's speed comes from the change in the gap, as its estimated speed overshoots a ripple
+  // and would hide the gain. A change in the time gap is taken out, or widening would feed itself.
+  speed = (swings.last.speed + now.speed) / 2.0
+  opening = now.gap - swings.last.gap - speed * (now.time_gap - swings.last.time_gap)
+  swings.last = now
+  (swings.own.update(speed, seconds), swings.leader.update(speed + opening / seconds, seconds))
+}
+
+fn Swing.update(edit self, speed: F64, seconds: F64) -> F64 {
+  @quick = smooth(@quick, speed, seconds / quick_time)
+  @slow = smooth(@slow, @quick, seconds / slow_time)
+  @quick - @slow
+}
+
+fn smooth(average: F64, value: F64, time_constants: F64) -> F64 {
+  value + (average - value) * (-time_constants).exp()
+}
