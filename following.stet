@@ -4,6 +4,8 @@
 
 pub module
 
+must not panic
+
 import ./src/braking
 import ./src/comfort { Plan, Scene }
 import ./src/leader { Leader }
@@ -63,6 +65,8 @@ pub type Follower {
 }
   claim setup.first_bad(@settings) is none
   claim @settings.min_time_gap <= @command.time_gap <= @settings.max_time_gap
+  claim if @time is none { @command.time_gap == @settings.min_time_gap }
+  claim -@settings.hard_braking <= @command.acceleration <= @settings.comfort_acceleration
 
 pub fn Follower.new(settings: Settings = Settings {}) -> Follower fails BadSetting {
   if setup.first_bad(settings) is some(name) { fail BadSetting { name } }
@@ -81,20 +85,27 @@ pub fn Follower.new(settings: Settings = Settings {}) -> Follower fails BadSetti
 
 // Returns what to do until the next step. A reading that's refused changes nothing.
 pub fn Follower.step(edit self, reading: Reading) -> Command fails BadReading {
+  claim never allocates
+  claim fails == not is_acceptable(reading, old @time)
   claim if fails { identical(self, old self) } else { identical(result, @command) }
-  claim if succeeds and result.stopping_distance > result.room {
-    result.mode == :braking_hard and result.acceleration == -@settings.hard_braking
+  claim identical(@settings, old @settings)
+  claim if succeeds { @time == reading.time }
+
+  claim if succeeds { obeys_limits(@settings, result) }
+  claim if succeeds {
+    result.mode == :braking_hard or can_stop(@settings, reading.speed, result.room)
   }
 
-  claim if succeeds and result.is_stale { result.time_gap >= old @command.time_gap }
-
-  // A new leader's estimates come from this reading and our own motion alone.
-  claim if succeeds and reading.ahead is :gap(gap) and (old @leader)?.id != gap.leader {
-    identical(
-      @leader,
-      some(Leader.new(@settings, gap, reading.message, reading.time, @measured_motion(reading))),
-    )
+  claim if succeeds { keeps_track_of_time(old self, self, reading) }
+  claim if succeeds {
+    result.is_stale == not (@sensed_at() is some(at) and reading.time - at <= @settings.stale_after)
   }
+
+  claim if succeeds and result.is_stale {
+    result.time_gap >= old @command.time_gap and result.acceleration <= 0.0
+  }
+
+  claim if succeeds { keeps_leaders_apart(old self, self, reading) }
 
   if reading.problem(@time) is some(problem) { fail problem }
   elapsed = if @time is some(last) { reading.time - last } else { @settings.period }
@@ -127,6 +138,8 @@ pub fn Follower.leader_estimate(self) -> LeaderEstimate? {
 }
 
 fn Follower.estimate_self(edit self, reading: Reading, elapsed: Duration) {
+  claim identical(self, Follower { ..old self, response: @response })
+
   if @time is none {
     @response = Response.new(@settings, reading.speed)
   } else {
@@ -135,6 +148,10 @@ fn Follower.estimate_self(edit self, reading: Reading, elapsed: Duration) {
 }
 
 fn Follower.estimate_leader(edit self, reading: Reading, elapsed: Duration) {
+  claim identical(self, Follower { ..old self, leader: @leader, clear_at: @clear_at })
+  claim keeps_track_of_time(old self, self, reading)
+  claim keeps_leaders_apart(old self, self, reading)
+
   own = @measured_motion(reading)
   match reading.ahead {
     :clear => {
@@ -154,6 +171,9 @@ fn Follower.estimate_leader(edit self, reading: Reading, elapsed: Duration) {
 }
 
 fn Follower.measure_ripple(edit self, reading: Reading, elapsed: Duration) {
+  claim identical(self, Follower { ..old self, leader: @leader })
+  claim @leader?.id == (old @leader)?.id and @sensed_at() == (old self).sensed_at()
+
   is_led = @command.mode is not :cruising and not @is_stale(reading.time)
   edit leader = @leader else return
   sample = Sample {
@@ -174,8 +194,16 @@ fn Follower.measured_motion(self, reading: Reading) -> Motion {
 }
 
 fn Follower.decide(self, reading: Reading, elapsed: Duration) -> Command {
-  // The time until a decision takes effect. After a late step, the next may be as late.
-  reaction = max(@settings.period, elapsed).float_seconds() + @response.cautious_lag
+  require elapsed > 0s
+
+  claim obeys_limits(@settings, result)
+  claim result.mode == :braking_hard or can_stop(@settings, reading.speed, result.room)
+  claim @settings.min_time_gap <= result.time_gap <= @settings.max_time_gap
+  claim result.is_stale == @is_stale(reading.time)
+  claim if result.is_stale and @time is not none { result.time_gap >= @command.time_gap }
+  claim if result.is_stale { result.acceleration <= 0.0 }
+
+  reaction = braking.reaction_time(@settings, elapsed, @response.cautious_lag)
   is_stale = @is_stale(reading.time)
   time_gap = @next_time_gap(reaction, elapsed, is_stale)
 
@@ -191,6 +219,7 @@ fn Follower.decide(self, reading: Reading, elapsed: Duration) -> Command {
 
   push = max(@response.motion().acceleration, acceleration + @response.drag())
   stopping_distance = braking.stopping_distance(@settings, reading.speed, push, reaction)
+  prove stopping_distance.is_nan() or can_stop(@settings, reading.speed, stopping_distance)
   room = @room(reading)
   command = Command { acceleration, mode: plan.mode, time_gap, is_stale, stopping_distance, room }
   if stopping_distance <= room { return command }
@@ -204,8 +233,13 @@ fn Follower.room(self, reading: Reading) -> F64 {
 }
 
 fn Follower.is_stale(self, time: Duration) -> Bool {
-  sensed_at = @leader?.measured_at else @clear_at else return true
+  sensed_at = @sensed_at() else return true
   time - sensed_at > @settings.stale_after
+}
+
+// When the gap sensor's latest report was true.
+fn Follower.sensed_at(self) -> Duration? {
+  if @leader is some(leader) { leader.measured_at } else { @clear_at }
 }
 
 fn Follower.next_time_gap(self, reaction: F64, elapsed: Duration, is_stale: Bool) -> Duration {
@@ -227,6 +261,8 @@ fn Follower.next_time_gap(self, reaction: F64, elapsed: Duration, is_stale: Bool
 }
 
 fn Follower.plan(self, time: Duration, time_gap: Duration, reaction: F64) -> Plan {
+  claim result.mode != :braking_hard
+
   own = @response.motion()
   var plan = Plan {
     acceleration: comfort.to_cruise(@settings, own.speed, reaction),
@@ -249,4 +285,54 @@ fn Follower.plan(self, time: Duration, time_gap: Duration, reaction: F64) -> Pla
   }
 
   Plan { ..plan, acceleration: plan.acceleration - @response.drag() }
+}
+
+// The claims above are written in these terms.
+
+// It brakes hard unless it's sure to have room, and otherwise stays within the comfort limits.
+spec fn obeys_limits(settings: Settings, command: Command) -> Bool {
+  if command.stopping_distance <= command.room {
+    command.mode != :braking_hard
+      and -settings.comfort_braking <= command.acceleration <= settings.comfort_acceleration
+  } else {
+    command.mode == :braking_hard and command.acceleration == -settings.hard_braking
+  }
+}
+
+// Plain physics, which no estimate of the follower's lag or acceleration can talk it out of.
+spec fn can_stop(settings: Settings, speed: F64, room: F64) -> Bool {
+  if speed >= 0.0 { speed * speed / (2.0 * settings.hard_braking) <= room }
+}
+
+// Only the gap sensor's reports keep the readings fresh, and only as of when they were measured.
+spec fn keeps_track_of_time(before: Follower, after: Follower, reading: Reading) -> Bool {
+  match reading.ahead {
+    :clear => after.sensed_at() == reading.time
+    :unknown => after.sensed_at() == before.sensed_at()
+    :gap(gap) => if before.leader is some(last) and last.id == gap.leader {
+      after.sensed_at() == max(last.measured_at, reading.time - gap.age)
+    } else {
+      after.sensed_at() == reading.time - gap.age
+    }
+  }
+}
+
+// A new leader's estimates come from this reading and the follower's own motion alone.
+spec fn keeps_leaders_apart(before: Follower, after: Follower, reading: Reading) -> Bool {
+  match reading.ahead {
+    :clear => after.leader is none
+    :unknown => after.leader?.id == before.leader?.id
+    :gap(gap) => after.leader is some(leader)
+      and leader.id == gap.leader
+      and if before.leader?.id != gap.leader {
+        own = after.measured_motion(reading)
+        identical(leader, Leader.new(after.settings, gap, reading.message, reading.time, own))
+      }
+  }
+}
+
+spec fn is_acceptable(reading: Reading, last_time: Duration?) -> Bool {
+  (if last_time is some(last) { reading.time > last })
+    and reading.speed.abs() <= 1e6
+    and (if reading.ahead is :gap(gap) { gap.distance.abs() <= 1e6 and gap.age >= 0s })
 }

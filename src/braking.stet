@@ -1,12 +1,27 @@
-// The two distances that decide hard braking.
-import ./settings { Settings }
+// The times and distances that decide hard braking.
+import ./settings { Settings, shortest_lag }
+
+// The seconds until a decision takes effect. After a late step, the next may be as late.
+pub fn reaction_time(settings: Settings, elapsed: Duration, lag: F64) -> F64 {
+  claim if elapsed > 0s { not (result < 0.0) }
+
+  max(settings.period, elapsed).float_seconds() + max(lag, shortest_lag.float_seconds())
+}
 
 // How far the follower goes if it keeps accelerating for its reaction time, and then brakes hard.
 // A first-order lag never takes it further than this plain delay does.
 pub fn stopping_distance(settings: Settings, speed: F64, acceleration: F64, reaction: F64) -> F64 {
+  claim if acceleration.is_nan() { result.is_nan() }
+  claim if speed >= 0.0 and not (reaction < 0.0) and settings.hard_braking > 0.0 {
+    result.is_nan() or result >= speed * speed / (2.0 * settings.hard_braking)
+  }
+
   start = max(speed, 0.0)
-  peak = start + max(acceleration, 0.0) * reaction
-  (start + peak) / 2.0 * reaction + peak * peak / (2.0 * settings.hard_braking)
+  gained = max(acceleration, 0.0) * reaction
+
+  // Gaining that speed takes the reaction time, and losing it again takes a little more.
+  delay = reaction + gained / settings.hard_braking
+  start * start / (2.0 * settings.hard_braking) + (start + gained / 2.0) * delay
 }
 
 // How far the follower can go, if a leader at this position and speed brakes as hard as it can.

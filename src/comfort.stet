@@ -1,6 +1,6 @@
 // Chooses the acceleration for ordinary driving.
 import ./motion { Motion }
-import ./settings { Settings }
+import ./settings { Settings, first_bad }
 
 pub type Mode =
   // Nothing ahead holds the follower back from its cruise speed.
@@ -81,6 +81,14 @@ fn closing_speed(settings: Settings, scene: Scene) -> F64 {
 
 // Moves from the previous acceleration toward the wanted one, as far as comfort allows.
 pub fn limit(settings: Settings, previous: F64, wanted: F64, elapsed: Duration) -> F64 {
+  claim if first_bad(settings) is none and not result.is_nan() {
+    -settings.comfort_braking <= result <= settings.comfort_acceleration
+  }
+
+  claim if first_bad(settings) is none and previous <= 0.0 and wanted <= 0.0 and elapsed >= 0s {
+    result <= 0.0
+  }
+
   low = -settings.comfort_braking
   high = settings.comfort_acceleration
   change = settings.comfort_jerk * elapsed.float_seconds()

@@ -49,6 +49,8 @@ pub fn Leader.new(
   time: Duration,
   own: Motion,
 ) -> Leader {
+  claim result.id == gap.leader and result.measured_at == time - gap.age
+
   position = position_of(gap, own)
   speed_spread = max(settings.cruise_speed, own.speed) / 3.0
   spreads = [settings.gap_noise, speed_spread, settings.leader_braking / 4.0]
@@ -129,10 +131,12 @@ pub fn Leader.hear(edit self, received: Message?, time: Duration) {
 pub fn Leader.approach(edit self, distance: F64) { @travelled += distance }
 
 pub fn Leader.measure(edit self, settings: Settings, gap: Gap, time: Duration, own: Motion) {
+  claim @id == old @id and @measured_at == max(old @measured_at, time - gap.age)
+
   // A gap that's repeated or out of order is no news.
+  if time - gap.age <= @measured_at { return }
   interval = time - gap.age - @measured_at
-  if interval <= 0s { return }
-  @measured_at += interval
+  @measured_at = time - gap.age
   @predict(settings, interval.float_seconds())
 
   position = @travelled + position_of(gap, own)
