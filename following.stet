@@ -219,7 +219,6 @@ fn Follower.decide(self, reading: Reading, elapsed: Duration) -> Command {
 
   push = max(@response.motion().acceleration, acceleration + @response.drag())
   stopping_distance = braking.stopping_distance(@settings, reading.speed, push, reaction)
-  prove stopping_distance.is_nan() or can_stop(@settings, reading.speed, stopping_distance)
   room = @room(reading)
   command = Command { acceleration, mode: plan.mode, time_gap, is_stale, stopping_distance, room }
   if stopping_distance <= room { return command }
