@@ -174,7 +174,6 @@ fn Follower.measure_ripple(edit self, reading: Reading, elapsed: Duration) {
   claim identical(self, Follower { ..old self, leader: @leader })
   claim @leader?.id == (old @leader)?.id and @sensed_at() == (old self).sensed_at()
 
-  is_led = @command.mode is not :cruising and not @is_stale(reading.time)
   edit leader = @leader else return
   sample = Sample {
     speed: reading.speed,
@@ -182,7 +181,8 @@ fn Follower.measure_ripple(edit self, reading: Reading, elapsed: Duration) {
     wanted_gap: time_gaps.distance(@settings, @command.time_gap, reading.speed, leader.noise()),
     time_gap: @command.time_gap.float_seconds(),
     gap_noise: leader.noise(),
-    is_led,
+    is_cruising: @command.mode is :cruising,
+    is_stale: @command.is_stale,
   }
 
   largest_margin = (@settings.max_time_gap - @settings.min_time_gap).float_seconds()

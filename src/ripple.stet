@@ -4,8 +4,8 @@
 pub type Ripple {
   // This is none unless the follower has settled behind the leader.
   swings: Swings? = none,
-  // How many seconds it is since the follower was last led.
-  unled_for: F64 = 0.0,
+  // How many seconds the follower has been cruising for.
+  cruised_for: F64 = 0.0,
   // The mean squares of the two vehicles' swings.
   own_power: F64 = 0.0,
   leader_power: F64 = 0.0,
@@ -25,8 +25,8 @@ pub data Sample {
   wanted_gap: F64,
   time_gap: F64,
   gap_noise: F64,
-  // This is false while the follower is cruising or its readings are stale.
-  is_led: Bool = true,
+  is_cruising: Bool = false,
+  is_stale: Bool = false,
 }
 
 data Swings { own: Swing, leader: Swing, last: Sample }
@@ -41,13 +41,16 @@ const power_time = 15.0
 
 // A large wave takes the follower up to its cruise speed for a while. After this many seconds,
 // though, the leader has got away.
-const longest_unled = 20.0
+const longest_cruise = 20.0
 
 // The margin grows above one gain and decays below the other, by so many seconds each second.
 const growing_gain = 1.01
 const decaying_gain = 0.97
-const growth = 0.02
-const decay = 0.004
+const growth = 0.03
+const calm_decay = 0.004
+
+// While the leader still ripples, the margin may be all that's holding off a wave.
+const rippling_decay = 0.0005
 
 pub fn Ripple.new() -> Ripple { Ripple {} }
 
@@ -60,10 +63,12 @@ pub fn Ripple.update(edit self, sample: Sample, seconds: F64, largest_margin: F6
   is_clear = @swings is not none and @arriving_power.sqrt() > 2.0 * sample.gap_noise
   @gain = if is_clear { (@own_power / @arriving_power).sqrt() } else { none }
 
+  // The gain outlasts the ripple that it measured, so the margin grows only during the swings.
   rate = match @gain {
-    some(gain) if gain > growing_gain => growth
+    some(gain) if gain > growing_gain => growth * min(1.0, own * own / @own_power)
     some(gain) if gain > decaying_gain => 0.0
-    else => -decay
+    some(_) => -rippling_decay
+    none => -calm_decay
   }
 
   @margin = (@margin + rate * seconds).clamp(0.0, largest_margin)
@@ -71,8 +76,8 @@ pub fn Ripple.update(edit self, sample: Sample, seconds: F64, largest_margin: F6
 
 // Returns how far the follower's speed and the leader's are from their averages.
 fn Ripple.measure_swings(edit self, now: Sample, seconds: F64) -> (F64, F64) {
-  @unled_for = if now.is_led { 0.0 } else { @unled_for + seconds }
-  if @unled_for > longest_unled {
+  @cruised_for = if now.is_cruising { @cruised_for + seconds } else { 0.0 }
+  if now.is_stale or @cruised_for > longest_cruise {
     @swings = none
     return (0.0, 0.0)
   }

@@ -1,0 +1,94 @@
+import following { Ahead, Follower, Gap, Message, Reading, Settings }
+import ./helpers { command_of, pair, run }
+
+// The numbers and times lean toward the ordinary, but reach the ends of what's accepted.
+table Number | value: F64 {
+  lowest     | -1e6
+  below_zero | -0.1
+  zero       | 0.0
+  tiny       | 1e-300
+  low        | 3.0
+  middling   | 20.0
+  high       | 40.0
+  highest    | 1e6
+}
+
+table Wait | time: Duration {
+  instant  | 1us
+  short    | 10ms
+  usual    | 100ms
+  late     | 600ms
+  minute   | 1m
+  year     | 8760h
+}
+
+type Sight = gap(Bool, Number, Wait?) | clear | unknown
+data Step { wait: Wait, speed: Number, sight: Sight, message: (Number, F64)? }
+
+fn reading_of(step: Step, time: Duration) -> Reading {
+  ahead: Ahead = match step.sight {
+    :gap(is_other, distance, age) => :gap(Gap {
+      leader: if is_other { 2 } else { 1 },
+      distance: distance.value,
+      age: age?.time else 0s,
+    })
+    :clear => :clear
+    :unknown => :unknown
+  }
+
+  message = step.message.map(((speed, acceleration)) => Message {
+    sender: 1,
+    speed: speed.value,
+    acceleration,
+  })
+
+  Reading { time, speed: step.speed.value, ahead, message }
+}
+
+const extreme_settings = [
+  Settings {},
+  Settings { gap_noise: 1e-6, speed_noise: 1e-6, cruise_speed: 1e6, leader_braking: 1e6, lag: 0s },
+  Settings { gap_noise: 1e6, speed_noise: 1e6, comfort_braking: 1e-6, hard_braking: 1e-6, lag: 5s },
+]
+
+test "no readings make an estimate NaN or infinite, or jerk it outside an emergency" (
+  steps: List<Step>,
+) {
+  settings = each(extreme_settings)
+  var follower = Follower.new(settings), time = 0s, last: F64? = none
+  for step in steps {
+    time += step.wait.time
+    command = follower.step(reading_of(step, time))
+    expect command.stopping_distance.is_finite() and follower.lag().is_finite()
+    if follower.leader_estimate() is some(it) {
+      expect [command.room, it.gap, it.speed, it.acceleration].all(x => x.is_finite())
+      expect it.ripple_gain?.is_finite() != false
+    }
+
+    is_calm = command.mode != :braking_hard
+    if is_calm and not command.is_stale and last is some(before) {
+      expect (command.acceleration - before).abs() <= 4.0 * step.wait.time.float_seconds() + 1e-9
+    }
+
+    last = if is_calm { command.acceleration } else { none }
+  }
+}
+
+test "it picks up the same leader again after a blackout" {
+  var line = pair(20.0, 35.0)
+  _ = run(edit line, 30s)
+  line.sensors.loss = 1.0
+  expect run(edit line, each(1s, 5s, 2m), -1.0).closest > 1.0
+  line.sensors.loss = 0.0
+  expect run(edit line, 5s, 1.0).closest > 1.0 and run(edit line, 200s).closest > 1.0
+  expect command_of(line).mode == :following and command_of(line).time_gap < 2s
+  expect line.cars[0].vehicle.speed.is_near(line.head.speed, 0.4)
+}
+
+test "it moves off after a long pause between steps" {
+  var line = pair(0.0, 2.0)
+  _ = run(edit line, 10s)
+  line.time += each(1m, 24h)
+  expect run(edit line, 15s, 1.0).closest > 1.7 and run(edit line, 200s).closest > 15.0
+  expect command_of(line).mode == :following and line.cars[0].vehicle.speed.is_near(15.0, 0.4)
+}
