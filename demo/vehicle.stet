@@ -7,17 +7,20 @@ pub data Vehicle {
   lag: F64 = 0.0,
   // The acceleration that the motor or the brakes are delivering.
   drive: F64 = 0.0,
+  // How much of a command the drive delivers. A load that's lighter than expected makes it more.
+  strength: F64 = 1.0,
   // The acceleration that a slope or drag adds.
   slope: F64 = 0.0,
 }
 
 // Applies a command for a while. Brakes hold the vehicle at rest, and don't reverse it.
 pub fn Vehicle.advance(edit self, command: F64, elapsed: Duration) {
+  target = command * @strength
   slices = 10
   seconds = elapsed.float_seconds() / F64(slices)
   remaining = if @lag > 0.0 { (-seconds / @lag).exp() } else { 0.0 }
   for _ in 0..slices {
-    @drive = command + (@drive - command) * remaining
+    @drive = target + (@drive - target) * remaining
     speed = max(0.0, @speed + (@drive + @slope) * seconds)
     @position += (@speed + speed) / 2.0 * seconds
     @speed = speed

@@ -29,10 +29,13 @@ pub fn wanted(settings: Settings, conditions: Conditions) -> F64 {
   needed = conditions.reaction + 1.5 * usual_notice + braking.handicap(settings, conditions.speed)
   least = needed / (1.0 - 0.7 * settings.comfort_braking / settings.hard_braking)
 
+  // A low limit on jerk delays every response, and a follower that's closer than that makes waves.
+  ramp = settings.comfort_acceleration / settings.comfort_jerk
+
   late_notice = max(0.0, braking.time_to_notice(settings, conditions.gap_noise) - usual_notice)
   speed_doubt = 3.0 * max(0.0, conditions.speed_noise - poor_noise * settings.speed_noise)
   poorness = 2.0 * late_notice + speed_doubt / settings.hard_braking + conditions.silence
-  max(settings.min_time_gap.float_seconds(), least) + poorness + conditions.ripple_margin
+  max(settings.min_time_gap.float_seconds(), max(least, ramp)) + poorness + conditions.ripple_margin
 }
 
 // The gap to leave. At rest no time gap can make up for noise, so the standstill gap grows instead.

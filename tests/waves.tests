@@ -1,10 +1,14 @@
 import following { Settings }
 import ../demo/line { Line }
 import ../demo/vehicle { Vehicle }
-import ./helpers { command_of, ordinary_sensors, pair, run }
+import ./helpers { command_of, ordinary_sensors, run }
 
-fn line_of_ten(settings: Settings, lag: F64) -> Line {
-  var line = Line.new(settings, Vehicle { speed: 20.0, lag }, 10, 36.0)
+fn line_of(
+  count: Size,
+  settings: Settings,
+  vehicle: Vehicle = Vehicle { speed: 20.0, lag: 0.4 },
+) -> Line {
+  var line = Line.new(settings, vehicle, count, 36.0)
   line.sensors = ordinary_sensors
   line
 }
@@ -22,7 +26,7 @@ fn ripple(edit line: Line, duration: Duration, size: F64, rate: F64) -> F64 {
 }
 
 test "ripples shrink along a line, so the time gap doesn't grow" {
-  var line = line_of_ten(Settings {}, 0.4)
+  var line = line_of(10, Settings {})
   line.sensors.has_radio = each(false, true)
   (size, rate) = each((3.0, 0.15), (2.0, 0.4), (1.5, 0.8))
   _ = ripple(edit line, 200s, size, rate)
@@ -31,34 +35,42 @@ test "ripples shrink along a line, so the time gap doesn't grow" {
   expect command_of(line).time_gap < 1850ms
 }
 
-// Such a low limit on jerk delays the response to a large ripple, which amplifies it.
-const gentle = Settings { min_time_gap: 1s, comfort_jerk: 0.5 }
+// This vehicle answers a command late and twice over, which its follower can't model.
+const overeager = Vehicle { speed: 20.0, lag: 1.0, strength: 2.0 }
 
 test "followers that amplify a ripple widen their gaps until the wave dies" {
-  var fixed = line_of_ten(Settings { ..gentle, max_time_gap: 1s }, 0.2)
-  _ = ripple(edit fixed, 400s, 1.5, 0.8)
-  expect ripple(edit fixed, 100s, 1.5, 0.8) > 6.0
+  var fixed = line_of(20, Settings { max_time_gap: 1500ms }, overeager)
+  _ = ripple(edit fixed, 400s, 2.0, 0.4)
+  expect ripple(edit fixed, 100s, 2.0, 0.4) > 10.0
 
-  var line = line_of_ten(gentle, 0.2)
-  _ = ripple(edit line, 400s, 1.5, 0.8)
-  expect ripple(edit line, 100s, 1.5, 0.8) < 1.5 and command_of(line).time_gap > 1500ms
+  var line = line_of(20, Settings {}, overeager)
+  _ = ripple(edit line, 400s, 2.0, 0.4)
+  expect ripple(edit line, 100s, 2.0, 0.4) < 3.0
+}
+
+test "a low limit on jerk doesn't make waves" {
+  var line = line_of(10, Settings { min_time_gap: 1s, comfort_jerk: each(0.5, 1.0) })
+  size = each(0.0, 1.5)
+  _ = ripple(edit line, 200s, size, 0.8)
+  expect ripple(edit line, 600s, size, 0.8) < max(size, 1.0)
 }
 
 test "a new leader clears the ripple's measurement, and the time gap shrinks back" {
-  var line = pair(20.0, 30.0, gentle, 0.2)
-  _ = ripple(edit line, 60s, 1.5, 0.8)
+  var line = line_of(1, Settings {}, overeager)
+  _ = ripple(edit line, 100s, 1.0, 1.2)
   expect line.cars[0].follower.leader_estimate()?.ripple_gain is not none
-  expect command_of(line).time_gap > 1800ms
+  widened = command_of(line).time_gap
+  expect widened > 1800ms
 
   line.head_id = 99
   line.advance(0.0)
   expect line.cars[0].follower.leader_estimate() is some(it) and it.ripple_gain is none
   _ = run(edit line, 120s)
-  expect command_of(line).time_gap < 1400ms
+  expect command_of(line).time_gap < widened - 300ms
 }
 
 test "an emergency stop at the head of a line causes no crash behind it" {
-  var line = line_of_ten(Settings {}, 0.4)
+  var line = line_of(10, Settings {})
   line.sensors.has_radio = each(false, true)
   _ = run(edit line, 60s)
   expect run(edit line, 60s, -8.0).closest > 0.5
