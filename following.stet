@@ -271,12 +271,14 @@ fn Follower.plan(self, time: Duration, time_gap: Duration, reaction: F64) -> Pla
   if @leader is some(leader) {
     scene = Scene {
       own,
+      is_at_rest: @response.is_at_rest(),
       leader: leader.motion(@settings, time),
       is_leader_parked: leader.seems_parked(@settings, time),
       gap: leader.gap(time),
       wanted_gap: time_gaps.distance(@settings, time_gap, own.speed, leader.noise()),
       time_gap: time_gap.float_seconds(),
       lag: @response.lag(),
+      drag: @response.drag(),
       reaction,
     }
 

@@ -17,12 +17,14 @@ pub data Plan { acceleration: F64, mode: Mode }
 // What the follower knows as it decides how to follow. Times are in seconds.
 pub data Scene {
   own: Motion,
+  is_at_rest: Bool,
   leader: Motion,
   is_leader_parked: Bool,
   gap: F64,
   wanted_gap: F64,
   time_gap: F64,
   lag: F64,
+  drag: F64,
   reaction: F64,
 }
 
@@ -64,9 +66,13 @@ fn to_follow(settings: Settings, scene: Scene) -> F64 {
   lead = scene.lag * (leader.acceleration - scene.own.acceleration)
   acceleration = (speed_error + lead) / max(scene.time_gap, scene.reaction)
 
-  // Without the brakes on, noise would ratchet a waiting follower forward.
-  has_arrived = scene.is_leader_parked and scene.gap < 1.1 * scene.wanted_gap
-  if has_arrived { min(acceleration, -0.1 * settings.comfort_braking) } else { acceleration }
+  // Without the brakes on, noise would ratchet a waiting follower forward. So it moves off only
+  // once the gap has opened, and not on an estimate of the leader's speed.
+  has_arrived = (scene.is_leader_parked or scene.is_at_rest) and scene.gap < 1.1 * scene.wanted_gap
+  if not has_arrived { return acceleration }
+
+  // The drag can't be checked at rest, so the brakes don't count on any help from it.
+  min(acceleration, -0.1 * settings.comfort_braking + min(scene.drag, 0.0))
 }
 
 // How fast to close a gap that's too long, or (if negative) to reopen one that's too short. It's

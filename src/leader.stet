@@ -97,7 +97,13 @@ pub fn Leader.room(self, settings: Settings, time: Duration) -> F64 {
   // braking.
   is_new = time - @first_seen_at <= settings.stale_after
   doubt = @hidden_speed(settings) + if is_new { 0.0 } else { 2.0 * @sighting.speed_spread }
-  var speed = @sighting.speed - doubt.clamp(0.0, max(@sighting.speed, 0.0))
+  var speed = if @sighting.speed >= 0.0 {
+    max(@sighting.speed - doubt, 0.0)
+  } else {
+    // Noise often makes a parked leader seem to reverse.
+    min(@sighting.speed + 2.0 * @sighting.speed_spread, 0.0)
+  }
+
   if @announced_motion(settings, time) is some(announced) { speed = min(speed, announced.speed) }
   braking.room(settings, @sighting.position - @travelled, speed)
 }

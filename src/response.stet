@@ -153,7 +153,8 @@ fn Response.weigh(edit self, settings: Settings) {
   for edit model in @models { model.belief /= total }
 }
 
-fn Response.is_at_rest(self) -> Bool { @filter.mean[0] <= 2.0 * @noise() }
+// Whether the speed is too small to tell from noise.
+pub fn Response.is_at_rest(self) -> Bool { @filter.mean[0] <= 2.0 * @noise() }
 
 fn Response.average_state(self) -> [F64; 2] {
   [@average(model => model.speed), @average(model => model.drag)]

@@ -28,6 +28,25 @@ pub data Settings {
   speed_noise: F64 = 0.05,
 }
 
+// A starting point for a small cart on a track, with a range sensor that's good to 5 mm.
+pub fn Settings.cart() -> Settings {
+  Settings {
+    cruise_speed: 1.0,
+    standstill_gap: 0.15,
+    min_time_gap: 800ms,
+    comfort_acceleration: 0.5,
+    comfort_braking: 0.7,
+    comfort_jerk: 3.0,
+    hard_braking: 2.0,
+    leader_braking: 2.0,
+    period: 20ms,
+    stale_after: 200ms,
+    lag: 100ms,
+    gap_noise: 0.005,
+    speed_noise: 0.01,
+  }
+}
+
 // No vehicle comes near these, and they keep products and quotients from overflowing.
 pub const largest = 1e6
 const smallest = 1e-6
