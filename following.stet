@@ -69,6 +69,11 @@ pub type Follower {
   claim -@settings.hard_braking <= @command.acceleration <= @settings.comfort_acceleration
 
 pub fn Follower.new(settings: Settings = Settings {}) -> Follower fails BadSetting {
+  claim fails == (setup.first_bad(settings) is not none)
+  claim if succeeds {
+    identical(result.settings, settings) and result.sensed_at() is none
+  }
+
   if setup.first_bad(settings) is some(name) { fail BadSetting { name } }
   time_gap = settings.min_time_gap
   command = Command {
@@ -326,7 +331,7 @@ spec fn keeps_leaders_apart(before: Follower, after: Follower, reading: Reading)
     :gap(gap) => after.leader is some(leader)
       and leader.id == gap.leader
       and if before.leader?.id != gap.leader {
-        own = after.measured_motion(reading)
+        own = Motion { ..after.response.motion(), speed: reading.speed }
         identical(leader, Leader.new(after.settings, gap, reading.message, reading.time, own))
       }
   }

@@ -48,7 +48,7 @@ pub fn distance(settings: Settings, time_gap: Duration, speed: F64, gap_noise: F
 pub fn allowed(settings: Settings, seconds: F64) -> Duration {
   require settings.min_time_gap <= settings.max_time_gap
 
-  // Only a number that's too long for a Duration fails to convert.
+  // If that's too long for a Duration, or NaN, the widest time gap is the safe one.
   time_gap = Duration.from_float_seconds(seconds) else settings.max_time_gap
   time_gap.clamp(settings.min_time_gap, settings.max_time_gap)
 }
