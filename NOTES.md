@@ -3,17 +3,46 @@
 ## Open questions about the spec
 - **Whose identifier names the leader?** The one that comes with the gap. A radio also hears other
   vehicles, so a message from anyone else is ignored, and doesn't change the leader.
-- **Which readings can be stale?** The gap. Messages are optional, so losing them isn't staleness.
+- **Which readings can be stale?** The gap sensor's. Messages are optional, so losing them isn't
+  staleness, and hearing them doesn't end it.
+- **Which time gap has the minimum?** The one that the follower aims for. A vehicle that cuts in can
+  make the actual gap shorter, and the follower then reopens it.
 - **What is the room available?** The distance to the nearest place where the leader could stop, if
   it had braked as hard as it can since it was last measured, less half of the standstill gap.
   Once hard braking has begun, a further 0.25 s of travel is held back, so that it doesn't stutter.
+- **How fast is a leader that has been seen only once?** It's taken to match the follower, unless its
+  message says that it's slower. Assuming the worst would mean hard braking at every lane change.
+  The cost is that a parked vehicle with no radio is braked for one gap reading later.
 
 ## Rules that must always hold
 1. Whenever my predicted stopping distance exceeds the room available, I brake hard, whatever the
    comfort limits say.
-2. At any other time, I stay within the comfort limits.
+2. At any other time, I stay within the comfort limits on acceleration and braking.
 3. My time gap is never below its minimum.
-4. While my readings are stale, my time gap never shrinks, and I never speed up.
+4. While my readings are stale, my time gap never shrinks, and I never ask to speed up.
 5. Nothing that I estimated about one leader is applied to the next.
 6. I don't run into a leader that brakes as hard as the settings allow for.
 7. A line of followers doesn't turn a ripple into a stop-and-go wave.
+
+## Other rules that a user would notice
+- While readings are stale, the follower brakes comfortably to a stop, even if the road was clear.
+- The limit on jerk gives way when hard braking starts or ends, and when going stale cuts the power.
+- The time gap widens by at most 0.1 s each second, and shrinks by at most 0.02 s. When a whole line
+  widens at once, as in fog, its tail slows markedly while the line stretches.
+- The time gap also widens for a long period, a low limit on jerk, or a leader with better brakes.
+- A new leader clears the measured gap noise, dropouts and ripple margin too. The time gap then
+  shrinks at its usual rate. What's known about the follower's own lag is kept.
+- If the gap sensor is much noisier than `gap_noise` says, a new leader can set off brief hard braking
+  until the noise has been learned.
+- What's known about the lag fades if the speed stays steady for many minutes, so the time gap
+  drifts back to its first value.
+- The ripple margin decays over minutes once the leader is calm, and far more slowly while it ripples.
+- The gap at rest grows beyond `standstill_gap` if the gap's noise is more than a twelfth of it.
+- A waiting follower moves off only once the gap has opened by a tenth.
+- The acceleration includes a correction for the estimated slope and drag.
+- A gap that's repeated or out of order is ignored. One wild gap is left out of the leader's speed,
+  but a near one counts at once toward hard braking.
+- A message that says the leader is slower than it looks is believed, so a false one can cause hard
+  braking. A message never adds room.
+- Vehicles only go forward. A slightly negative speed or gap is accepted, as noise.
+- A setting that's a plain number has to be from 0.000001 to 1,000,000, and `lag` at most 5 s.

@@ -1,3 +1,107 @@
 # following
 
-Sets a follower's acceleration to keep a time gap behind a leader.
+Sets a follower's acceleration to keep a time gap behind a leader, for carts on a track or vehicles
+in a traffic simulation. It estimates the leader's motion and its own vehicle's lag, and widens the
+gap when measurements get poor or it finds itself amplifying ripples in speed.
+
+Add it to a program with `stet add PATH/TO/THIS/FOLDER local/following`. Then make one `Follower`
+for each vehicle, and call `step` once a period:
+
+```stet
+import local/following { Follower, Gap, Reading, Settings }
+
+fn main() {
+  // This simple vehicle obeys at once, so it has no lag.
+  var follower = Follower.new(Settings { cruise_speed: 25.0, lag: 0s })
+  var speed = 25.0, distance = 150.0
+  leader_speed = 15.0
+
+  for tick in 0..600 {
+    gap = Gap { leader: 7, distance }
+    command = follower.step(Reading { time: tick * 100ms, speed, ahead: :gap(gap) })
+    if tick % 150 == 0 {
+      Console.print("{command.mode} at {speed.to_fixed(1)} m/s, {distance.to_fixed(1)} m behind")
+    }
+
+    speed = max(0.0, speed + command.acceleration * 0.1)
+    distance += (leader_speed - speed) * 0.1
+  }
+}
+```
+```
+cruising at 25.0 m/s, 150.0 m behind
+following at 17.7 m/s, 34.1 m behind
+following at 15.0 m/s, 24.5 m behind
+following at 15.0 m/s, 24.5 m behind
+```
+
+demo/main.stet takes eight cars through a ripple, a cut-in, fog and an emergency stop. Build it with
+`stet build demo/main.stet -o tmp/demo`.
+
+## What goes in
+Units are metres and seconds. `Settings {}` suits a car and `Settings.cart()` a small cart, and
+src/settings.stet explains each field. Set `period`, `hard_braking` and `leader_braking` truthfully,
+since stopping in time depends on them. `lag` and the two noises are starting points.
+
+A `Reading` has the time, the follower's speed, and what's `ahead`:
+
+| `ahead` | When |
+|-|-|
+| `:gap(Gap { leader, distance, age })` | The sensor measured a gap. A new `leader` clears what was estimated about the last one. If your sensor can't tell vehicles apart, use the sender of your leader's messages, or a constant. |
+| `:clear` | The sensor works, and nothing is in range. |
+| `:unknown` | The sensor has nothing new, or has failed. Never pass `:clear` for a dropout. |
+
+If your sensor's gaps arrive late, give their `age`. The follower can't detect that delay, and 0.3 s
+of it is enough to make waves in a long line.
+
+A reading may also have a `message: Message { sender, speed, acceleration, age }`, which gives early
+warning of braking. One that's from another vehicle, garbled, stale or more optimistic than the gaps
+allow is ignored.
+
+`step` fails with `BadReading`, and changes nothing, if the time hasn't advanced, the gap's age is
+negative, or the speed or distance is NaN or beyond ±1,000,000. After a bad gap, call it again with
+`:unknown`.
+
+## What comes out
+A `Command` has the `acceleration` to apply until the next step. At rest, a negative one means to
+hold the brakes, and never to reverse. It also has the `mode`, and the reasons for it: `time_gap`,
+`is_stale`, `stopping_distance` and `room`.
+
+| Mode | Meaning |
+|-|-|
+| `cruising` | Nothing ahead holds it back from the cruise speed. |
+| `following` | It's keeping the time gap, or closing in on it. |
+| `reopening` | It's dropping back within the comfort limits, as the gap is short or the readings are stale. |
+| `braking_hard` | The stopping distance exceeds the room, so it commands `hard_braking`. |
+
+`follower.leader_estimate()` gives the leader's gap, speed and acceleration, and `ripple_gain`, which
+is above 1 while the follower amplifies ripples. `follower.lag()` gives its own estimated lag.
+
+The time gap can stay above `min_time_gap` even with good sensors, as it has to cover the vehicle's
+lag. With the defaults it's about 1.8 s until some change of speed has revealed that lag, and then
+1.5 s. A step takes about 2 µs.
+
+## What's proved
+These hold for any accepted settings and any series of readings:
+- It commands full braking whenever the stopping distance that it reports exceeds the room that it
+  reports. The only other time is if either is NaN, which no test has produced.
+- At all other times, the acceleration is within `comfort_braking` and `comfort_acceleration`, and
+  speed² / (2 × `hard_braking`) fits in the reported room.
+- The time gap that it aims for is always between its minimum and its maximum.
+- Readings are stale exactly when the gap sensor's latest report is older than `stale_after`, or
+  there has been none. The time gap doesn't shrink then, and the acceleration is never positive.
+- After a gap with a new identifier, what's estimated about the leader comes only from that reading,
+  the settings and the follower's own motion.
+- `step` fails only for the bad readings above, and then changes nothing. It never panics or
+  allocates.
+
+## What's only tested
+That the room, the stopping distance and the other estimates match the real world is tested in
+simulation, and so are the limit on jerk, the choice among the other three modes, the use of messages
+and the widening of the gap. So is all that depends on them:
+- It stops short of a leader that brakes as hard as the settings allow, with gaps up to five times
+  as noisy as stated, a lag of 0.9 s against a guess of 0.4 s, or a sensor that fails just then.
+- Ripples shrink along a line of ten cars. Twenty that overreact make a stop-and-go wave at a fixed
+  time gap, and damp it within minutes when they may adapt.
+
+Nothing has been tried on a real vehicle.
