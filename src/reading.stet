@@ -64,3 +64,7 @@ pub fn Reading.problem(self, last_time: Duration?) -> BadReading? {
 
 // Negative numbers are allowed, since a noisy sensor gives them near zero. NaN isn't.
 fn is_in_range(number: F64) -> Bool { -largest <= number <= largest }
+
+expect "{BadReading.time}" == "the reading's time isn't later than the last one's"
+expect "{BadReading.speed}" == "the reading's speed is out of range"
+expect "{BadReading.gap}" == "the gap's distance or age is out of range"
