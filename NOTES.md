@@ -1,18 +1,7 @@
 # Notes
 
 ## Open questions about the spec
-- **Whose identifier names the leader?** The one that comes with the gap. A radio also hears other
-  vehicles, so a message from anyone else is ignored, and doesn't change the leader.
-- **Which readings can be stale?** The gap sensor's. Messages are optional, so losing them isn't
-  staleness, and hearing them doesn't end it.
-- **Which time gap has the minimum?** The one that the follower aims for. A vehicle that cuts in can
-  make the actual gap shorter, and the follower then reopens it.
-- **What is the room available?** The distance to the nearest place where the leader could stop, if
-  it had braked as hard as it can since it was last measured, less half of the standstill gap.
-  Once hard braking has begun, a further 0.25 s of travel is held back, so that it doesn't stutter.
-- **How fast is a leader that has been seen only once?** It's taken to match the follower, unless its
-  message says that it's slower. Assuming the worst would mean hard braking at every lane change.
-  The cost is that a parked vehicle with no radio is braked for one gap reading later.
+None.
 
 ## Rules that must always hold
 1. Whenever my predicted stopping distance exceeds the room available, I brake hard, whatever the
@@ -23,6 +12,18 @@
 5. Nothing that I estimated about one leader is applied to the next.
 6. I don't run into a leader that brakes as hard as the settings allow for.
 7. A line of followers doesn't turn a ripple into a stop-and-go wave.
+8. The identifier that comes with the gap names my leader. A radio also hears other vehicles, so I
+   ignore a message from anyone else, and it doesn't change my leader.
+9. Only my gap sensor's readings can be stale. Messages are optional, so losing them isn't
+   staleness, and hearing them doesn't end it.
+10. The minimum applies to the time gap that I aim for. A vehicle that cuts in can make the actual
+    gap shorter, and I then reopen it.
+11. My room is the distance to the nearest place where my leader could stop, if it had braked as hard
+    as it can since I last measured it, less half of the standstill gap. Once I'm braking hard, I
+    hold back a further 0.25 s of travel, so that I don't stutter.
+12. I take a leader that I've seen only once to match my speed, unless its message says that it's
+    slower. So I don't brake hard at every lane change, but I brake for a parked vehicle with no
+    radio one gap reading later.
 
 ## Other rules that a user would notice
 - While readings are stale, the follower brakes comfortably to a stop, even if the road was clear.
