@@ -1,0 +1,113 @@
+import following { Ahead, Command, Reading, Settings }
+import random
+import ../demo/line { Line, Sensors }
+import ../demo/vehicle { Vehicle }
+import ./helpers { run }
+
+// A kind of vehicle, with its true lag.
+data Kind { settings: Settings, lag: F64 }
+
+const cart = Kind { settings: Settings.cart(), lag: 0.1 }
+const car = Kind { settings: Settings {}, lag: 0.4 }
+
+// A new follower at rest behind a parked leader. Without a seed its sensors are exact, and with one
+// they're as noisy as the settings say.
+fn standing(kind: Kind, drag: F64, gap: F64, seed: u16?) -> Line {
+  var line = Line.new(kind.settings, Vehicle { lag: kind.lag, slope: -drag }, 1, gap)
+  if seed is some(number) {
+    line.rng = random.new(number)
+    line.sensors = Sensors {
+      gap_noise: kind.settings.gap_noise,
+      speed_noise: kind.settings.speed_noise,
+    }
+  }
+
+  line
+}
+
+// A new follower at rest, to be stepped by `step_alone`. Its position starts at zero.
+fn alone(kind: Kind, cruise_speed: F64, drag: F64, seed: u16?) -> Line {
+  standing(Kind { ..kind, settings: Settings { ..kind.settings, cruise_speed } }, drag, 0.0, seed)
+}
+
+// Runs one period in which the gap sensor doesn't see the head.
+fn step_alone(edit line: Line, ahead: Ahead) -> Command {
+  speed = vehicle_of(line).speed + line.sensors.speed_noise * line.rng.normal()
+  command = line.cars[0].follower.step(Reading { time: line.time, speed, ahead })
+  line.cars[0].vehicle.advance(command.acceleration, line.period)
+  line.time += line.period
+  command
+}
+
+fn vehicle_of(line: Line) -> Vehicle { line.cars[0].vehicle }
+
+// No drive can move a vehicle against this slope.
+const held_fast = -1e6
+
+test "a cart on a rise moves off, and cruises" (seed: u16) {
+  var line = alone(cart, 0.3, 0.2, each(none, some(seed)))
+  while line.time < 60s {
+    _ = step_alone(edit line, :clear)
+    if line.time >= 5s { expect vehicle_of(line).position >= 0.015 }
+    if line.time >= 20s { expect vehicle_of(line).speed.is_near(0.3, 0.03) }
+  }
+}
+
+fn expect_cart_to_wait_and_follow(drag: F64, wait: Duration, seed: u16?) {
+  var line = standing(cart, drag, 0.15, seed)
+  waiting = run(edit line, wait)
+  expect waiting.closest > 0.145
+
+  start = vehicle_of(line).position
+  leaving = run(edit line, 5s, 0.3, 0.1)
+  expect vehicle_of(line).position - start >= 0.015
+
+  following = run(edit line, 55s, 0.3, 0.1)
+  expect 0.2 <= line.gap(0) <= 0.3
+  for seen in [waiting, leaving, following] {
+    expect seen.farthest <= 0.75 and seen.longest_lag < 0.5 and not seen.modes.has(:braking_hard)
+  }
+}
+
+test "a cart on a rise follows a leader that leaves slowly" (seed: u16) {
+  expect_cart_to_wait_and_follow(each(0.2, 0.3), 5s, each(none, some(seed)))
+}
+
+test "a cart on a rise waits for ten minutes, and then follows" {
+  expect_cart_to_wait_and_follow(0.3, 10m, each(none, some(u16(each(0..10)))))
+}
+
+test "a car on a hill keeps up with a leader that leaves" (seed: u16) {
+  var line = standing(car, 0.8, 2.0, each(none, some(seed)))
+  for (duration, acceleration) in [(5s, 0.0), (60s, 0.5)] {
+    seen = run(edit line, duration, acceleration, 10.0)
+    expect seen.farthest <= 28.0 and seen.longest_lag < 1.0 and not seen.modes.has(:braking_hard)
+  }
+
+  expect 16.0 <= line.gap(0) <= 22.0
+}
+
+test "a follower that was held fast comes to rest behind its leader" (seed: u16) {
+  (kind, gap, least) = each((cart, 0.5, 0.075), (car, 6.0, 1.0))
+  var line = standing(kind, 0.0, gap, each(none, some(seed)))
+  line.cars[0].vehicle.slope = held_fast
+  _ = run(edit line, 30s)
+  line.cars[0].vehicle.slope = 0.0
+
+  // Noise can still nudge a follower that has stopped, so this looks for a stop at any second.
+  var has_stopped = false
+  for _ in 0..60 {
+    expect run(edit line, 1s).closest >= least
+    if vehicle_of(line).speed == 0.0 and line.gap(0) < 1.2 * kind.settings.standstill_gap {
+      has_stopped = true
+    }
+  }
+
+  expect has_stopped
+}
+
+test "a cart on a rise stays where it is if its gap sensor never reports" (seed: u16) {
+  var line = alone(cart, 1.0, 0.2, each(none, some(seed)))
+  while line.time < 60s { expect step_alone(edit line, :unknown).acceleration <= 0.0 }
+  expect vehicle_of(line).position == 0.0
+}
