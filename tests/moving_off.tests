@@ -2,7 +2,7 @@ import following { Ahead, Command, Reading, Settings }
 import random
 import ../demo/line { Line, Sensors }
 import ../demo/vehicle { Vehicle }
-import ./helpers { run }
+import ./helpers { ordinary_sensors, run }
 
 // A kind of vehicle, with its true lag.
 data Kind { settings: Settings, lag: F64 }
@@ -110,4 +110,100 @@ test "a cart on a rise stays where it is if its gap sensor never reports" (seed:
   var line = alone(cart, 1.0, 0.2, each(none, some(seed)))
   while line.time < 60s { expect step_alone(edit line, :unknown).acceleration <= 0.0 }
   expect vehicle_of(line).position == 0.0
+}
+
+// The tests below draw the drag, as a percentage of the comfortable acceleration.
+type Percent = Int where 0 <= it <= 60
+type Multiple = Int where 1 <= it <= 10
+type Seconds = Int where 0 <= it <= 40
+type Tenths = Int where 10 <= it <= 40
+
+// These two need more room to stop in, so a push sets off hard braking sooner.
+const sluggish_car = Kind { settings: Settings { lag: 1s }, lag: 1.0 }
+const slowly_stepped_car = Kind { settings: Settings { period: 500ms }, lag: 0.4 }
+
+fn drag_of(kind: Kind, percent: Percent) -> F64 {
+  kind.settings.comfort_acceleration * F64(percent) / 100.0
+}
+
+test "on a clear track it moves off and cruises against any drag" (
+  percent: Percent,
+  pace: Multiple,
+  blind_for: Seconds,
+  seed: u16,
+) {
+  kind = each(cart, car)
+  noise = kind.settings.speed_noise
+  cruise_speed = noise * F64(4 + pace * pace)
+  var line = alone(kind, cruise_speed, drag_of(kind, percent), each(none, some(seed)))
+  start = blind_for * 1s
+  while line.time < start { _ = step_alone(edit line, :unknown) }
+  while line.time < start + 40s {
+    _ = step_alone(edit line, :clear)
+    expect line.cars[0].follower.lag() < kind.lag + 0.6
+    if line.time >= start + 6s { expect vehicle_of(line).position >= 0.015 }
+    if line.time >= start + 30s {
+      expect vehicle_of(line).speed.is_near(cruise_speed, 3.0 * noise)
+    }
+  }
+}
+
+test "behind a leader it does against any drag what it does on the level" (
+  percent: Percent,
+  pace: Multiple,
+  wait: Seconds,
+  has_radio: Bool,
+  seed: u16,
+) {
+  set_time_limit(120s)
+  kind = each(cart, car)
+  gap = kind.settings.standstill_gap
+  acceleration = kind.settings.comfort_acceleration / 3.0
+  speed = gap * F64(pace) / 2.0
+
+  // Noise sways the estimated lag, and so the time gap, on the level too.
+  (noise, tolerance) = each((none, 0.1), (some(seed), 0.3))
+  var line = standing(kind, drag_of(kind, percent), gap, noise)
+  var level = standing(kind, 0.0, gap, none)
+  line.sensors.has_radio = has_radio
+  level.sensors.has_radio = has_radio
+  for (duration, head_acceleration) in [(wait * 1s, 0.0), (60s, acceleration)] {
+    seen = run(edit line, duration, head_acceleration, speed)
+    usual = run(edit level, duration, head_acceleration, speed)
+    expect seen.farthest <= usual.farthest + 3.0 * speed + 0.1 * gap
+    expect seen.longest_lag < kind.lag + 0.6 and not seen.modes.has(:braking_hard)
+  }
+
+  expect line.gap(0).is_near(level.gap(0), tolerance * level.gap(0))
+  expect vehicle_of(line).speed.is_near(speed, tolerance * speed)
+}
+
+test "however long it's held, it stays calm, and doesn't run into its leader when freed" (
+  percent: Percent,
+  gap: Tenths,
+  held_for: Seconds,
+  seed: u16,
+) {
+  set_time_limit(120s)
+  kind = each(cart, car, sluggish_car, slowly_stepped_car)
+  standstill_gap = kind.settings.standstill_gap
+  var line = standing(kind, 0.0, standstill_gap * F64(gap) / 10.0, each(none, some(seed)))
+  line.cars[0].vehicle.slope = held_fast
+  held = run(edit line, held_for * 1s)
+  expect held.longest_lag < 1.5 * kind.lag and not held.modes.has(:braking_hard)
+
+  line.cars[0].vehicle.slope = -drag_of(kind, percent)
+  expect run(edit line, 20s).closest >= standstill_gap / 2.0
+}
+
+test "a queue on a hill moves off again after each stop" (percent: Percent, seed: u16) {
+  set_time_limit(120s)
+  var line = Line.new(Settings {}, Vehicle { lag: car.lag, slope: -drag_of(car, percent) }, 4, 2.0)
+  line.sensors = ordinary_sensors
+  line.rng = random.new(seed)
+  for _ in 0..2 {
+    going = run(edit line, 40s, 0.5, 3.0)
+    expect going.farthest < 15.0 and line.cars.all(it => it.vehicle.speed.is_near(3.0, 0.5))
+    expect run(edit line, 30s, -1.0).closest > 1.0
+  }
 }
