@@ -24,6 +24,9 @@ None.
 12. I take a leader that I've seen only once to match my speed, unless its message says that it's
     slower. So I don't brake hard at every lane change, but I brake for a parked vehicle with no
     radio one gap reading later.
+13. With room ahead and fresh readings, I move off and keep up, against any steady drag up to 60% of
+    my comfortable acceleration.
+14. I don't run into my leader, however long I was held back.
 
 ## Other rules that a user would notice
 - While readings are stale, the follower brakes comfortably to a stop, even if the road was clear.
@@ -41,6 +44,13 @@ None.
 - The gap at rest grows beyond `standstill_gap` if the gap's noise is more than a twelfth of it.
 - A waiting follower moves off only once the gap has opened by a tenth.
 - The acceleration includes a correction for the estimated slope and drag.
+- A follower that has room to go but stays standing pushes harder, up to `comfort_acceleration`, for
+  as long as it stands. That isn't taken for lag, and doesn't set off hard braking.
+- A standing follower pushes only as hard as it could stop from in half of its room, if all drag
+  vanished. So on a hill, one with a long lag or period waits for a wider gap before it moves off.
+- The stopping distance counts on no drag at rest, and on more of it over the first seconds of moving.
+- A follower that comes free close behind its leader lurches, and may brake hard.
+- Ripples aren't measured until 8 s after a first start behind a leader. Later stops and starts count.
 - A gap that's repeated or out of order is ignored. One wild gap is left out of the leader's speed,
   but a near one counts at once toward hard braking.
 - A message that says the leader is slower than it looks is believed, so a false one can cause hard

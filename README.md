@@ -1,8 +1,8 @@
 # following
 
 Sets a follower's acceleration to keep a time gap behind a leader, for carts on a track or vehicles
-in a traffic simulation. It estimates the leader's motion and its own vehicle's lag, and widens the
-gap when measurements get poor or it finds itself amplifying ripples in speed.
+in a traffic simulation. It estimates the leader's motion and its own vehicle's lag and drag, and
+widens the gap when measurements get poor or it finds itself amplifying ripples in speed.
 
 Add it to a program with `stet add PATH/TO/THIS/FOLDER local/following`. Then make one `Follower`
 for each vehicle, and call `step` once a period:
@@ -103,5 +103,9 @@ and the widening of the gap. So is all that depends on them:
   as noisy as stated, a lag of 0.9 s against a guess of 0.4 s, or a sensor that fails just then.
 - Ripples shrink along a line of ten cars. Twenty that overreact make a stop-and-go wave at a fixed
   time gap, and damp it within minutes when they may adapt.
+- From rest, it moves off and keeps up against any steady drag up to 60% of `comfort_acceleration`,
+  without braking hard or taking the drag for lag. The slower the cruise speed, the longer it takes
+  to find the drag: up to 6 s for a car that's to cruise at 0.25 m/s.
+- After being held fast, it stops at least half of `standstill_gap` short of a parked leader.
 
 Nothing has been tried on a real vehicle.

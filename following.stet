@@ -188,6 +188,7 @@ fn Follower.measure_ripple(edit self, reading: Reading, elapsed: Duration) {
     gap_noise: leader.noise(),
     is_cruising: @command.mode is :cruising,
     is_stale: @command.is_stale,
+    is_under_way: @response.is_under_way(@settings),
   }
 
   largest_margin = (@settings.max_time_gap - @settings.min_time_gap).float_seconds()
@@ -212,19 +213,19 @@ fn Follower.decide(self, reading: Reading, elapsed: Duration) -> Command {
   is_stale = @is_stale(reading.time)
   time_gap = @next_time_gap(reaction, elapsed, is_stale)
 
+  room = @room(reading)
   plan = if is_stale {
     Plan { acceleration: -@settings.comfort_braking, mode: :reopening }
   } else {
-    @plan(reading.time, time_gap, reaction)
+    @plan(reading.time, time_gap, reaction, room)
   }
 
   // A blind follower stops accelerating at once, however that jerks.
   previous = if is_stale { min(@command.acceleration, 0.0) } else { @command.acceleration }
   acceleration = comfort.limit(@settings, previous, plan.acceleration, elapsed)
 
-  push = max(@response.motion().acceleration, acceleration + @response.drag())
+  push = @response.greatest_push(acceleration)
   stopping_distance = braking.stopping_distance(@settings, reading.speed, push, reaction)
-  room = @room(reading)
   command = Command { acceleration, mode: plan.mode, time_gap, is_stale, stopping_distance, room }
   if stopping_distance <= room { return command }
   Command { ..command, acceleration: -@settings.hard_braking, mode: :braking_hard }
@@ -264,7 +265,7 @@ fn Follower.next_time_gap(self, reaction: F64, elapsed: Duration, is_stale: Bool
   }
 }
 
-fn Follower.plan(self, time: Duration, time_gap: Duration, reaction: F64) -> Plan {
+fn Follower.plan(self, time: Duration, time_gap: Duration, reaction: F64, room: F64) -> Plan {
   claim result.mode != :braking_hard
 
   own = @response.motion()
@@ -290,7 +291,26 @@ fn Follower.plan(self, time: Duration, time_gap: Duration, reaction: F64) -> Pla
     plan = comfort.behind_leader(@settings, scene, @command.mode)
   }
 
-  Plan { ..plan, acceleration: plan.acceleration - @response.drag() }
+  Plan { ..plan, acceleration: @against_drag(plan.acceleration, reaction, room) }
+}
+
+// What to command in order to get the wanted acceleration.
+fn Follower.against_drag(self, wanted: F64, reaction: F64, room: F64) -> F64 {
+  // If the doubtful drag vanished, the whole push would take effect. That may use up half of the
+  // room, so that neither the push itself nor noise sets off hard braking.
+  doubt = @response.doubtful_drag()
+  speed = @response.motion().speed
+  safe = braking.acceleration_within(@settings, speed, room / 2.0, reaction) - doubt
+  acceleration = if @response.may_be_standing {
+    // Drag is found at a rate that's proportional to the push. So a gentle start pushes harder once
+    // it has met some, or it would take far longer than a brisk one.
+    min(wanted + min(doubt, 6.0 * max(wanted, 0.0)), safe)
+  } else {
+    // Once it's moving, only the correction for doubtful drag gives way.
+    safe.clamp(wanted - doubt, wanted)
+  }
+
+  acceleration - @response.drag()
 }
 
 // The claims above are written in these terms.

@@ -24,6 +24,15 @@ pub fn stopping_distance(settings: Settings, speed: F64, acceleration: F64, reac
   start * start / (2.0 * settings.hard_braking) + (start + gained / 2.0) * delay
 }
 
+// The acceleration whose stopping distance is `distance`, or zero if even that takes it further.
+pub fn acceleration_within(settings: Settings, speed: F64, distance: F64, reaction: F64) -> F64 {
+  spare = max(distance - stopping_distance(settings, speed, 0.0, reaction), 0.0)
+
+  // Gaining some speed adds ((base + gained)² - base²) / (2 × hard_braking) to the distance.
+  base = max(speed, 0.0) + settings.hard_braking * reaction / 2.0
+  ((base * base + 2.0 * settings.hard_braking * spare).sqrt() - base) / reaction
+}
+
 // How far the follower can go, if a leader at this position and speed brakes as hard as it can.
 // Half of the standstill gap is kept in reserve.
 pub fn room(settings: Settings, position: F64, leader_speed: F64) -> F64 {
@@ -53,6 +62,8 @@ pub fn leader_braking(settings: Settings) -> F64 {
 expect stopping_distance(Settings {}, 20.0, 0.0, 0.5) == 10.0 + 25.0
 expect stopping_distance(Settings {}, 20.0, -3.0, 0.5) == 10.0 + 25.0
 expect stopping_distance(Settings {}, 18.0, 2.0, 1.0) == 19.0 + 25.0
+expect acceleration_within(Settings {}, 18.0, 19.0 + 25.0, 1.0) == 2.0
+expect acceleration_within(Settings {}, 18.0, 19.0, 1.0) == 0.0
 expect room(Settings {}, 30.0, 20.0) == 30.0 + 25.0 - 1.0
 expect room(Settings {}, 30.0, -4.0) == 30.0 - 1.0 - 1.0
 expect room(Settings { leader_braking: 2.0 }, 30.0, 20.0) == 30.0 + 25.0 - 1.0

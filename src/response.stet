@@ -15,6 +15,12 @@ pub type Response {
   last_surprise: F64 = 0.0,
   // The lag to plan for, in seconds.
   pub readonly cautious_lag: F64 = 0.0,
+  // Whether the speed was last estimated or measured to be too small to tell from noise. The
+  // estimate alone won't do, as it runs ahead of a vehicle that unknown drag is holding.
+  pub readonly may_be_standing: Bool,
+  // The drag that seemed to hold the vehicle when it last stood, as a positive number. It fades as
+  // moving puts the estimate to the test.
+  untested_drag: F64 = 0.0,
 }
 
 data Model {
@@ -53,6 +59,13 @@ const least_change = 4.0
 // How far the drag drifts in a second, as a share of the comfortable acceleration.
 const drag_drift = 0.04
 
+// Any drag could be holding a vehicle that stands, so the estimate moves faster then. With more
+// than this, a standing start would teach too little about the lag.
+const standing_drift = 0.14
+
+// Untested drag could pass for lag if it's more than this share of the comfortable acceleration.
+const holding_drag = 0.2
+
 pub fn Response.new(settings: Settings, speed: F64) -> Response {
   shortest = shortest_lag.float_seconds().ln()
   longest = longest_lag.float_seconds().ln()
@@ -62,9 +75,13 @@ pub fn Response.new(settings: Settings, speed: F64) -> Response {
     model.lag = model.log_lag.exp()
   }
 
-  spreads = [settings.speed_noise, 0.3 * settings.comfort_acceleration]
+  // At rest, `standing_drift` finds the drag. A wide spread would turn a noisy first reading into a
+  // lurch, so even a very noisy one counts as standing.
+  may_be_standing = speed <= 4.0 * settings.speed_noise
+  drag_spread = if may_be_standing { 0.0 } else { 0.3 }
+  spreads = [settings.speed_noise, drag_spread * settings.comfort_acceleration]
   filter = Filter<2>.new([speed, 0.0], spreads, settings.speed_noise)
-  var response = Response { models, filter }
+  var response = Response { models, filter, may_be_standing }
   response.weigh(settings)
   response.cautious_lag = response.longest_likely_lag()
   response
@@ -77,6 +94,20 @@ pub fn Response.motion(self) -> Motion {
 
 // The acceleration that nobody commanded. It's negative uphill.
 pub fn Response.drag(self) -> F64 { @filter.mean[1] }
+
+// How much of the drag could vanish at any moment, as a positive number. Standing shows only that
+// something holds the vehicle, which may be about to let go.
+pub fn Response.doubtful_drag(self) -> F64 { min(@untested_drag, max(-@drag(), 0.0)) }
+
+// Whether the vehicle is moving, and any drag that held it has been tested since.
+pub fn Response.is_under_way(self, settings: Settings) -> Bool {
+  not @may_be_standing and @untested_drag < holding_drag * settings.comfort_acceleration
+}
+
+// The most that the vehicle could accelerate, from now until a command has taken effect.
+pub fn Response.greatest_push(self, command: F64) -> F64 {
+  max(@average(model => model.drive), command) + (@drag() + @doubtful_drag())
+}
 
 // The standard deviation of the speed sensor's error.
 pub fn Response.noise(self) -> F64 { @filter.noise }
@@ -94,9 +125,13 @@ fn Response.longest_likely_lag(self) -> F64 {
 
 // Takes in the speed that resulted from applying a command for some seconds.
 pub fn Response.update(edit self, settings: Settings, command: F64, seconds: F64, speed: F64) {
+  // The command and the drive both have to push. While only one does, the vehicle may stand with no
+  // help from drag, and noise would pass for some.
+  is_pushed = command + @drag() > 0.0 and @motion().acceleration > 0.0
   for edit model in @models { model.apply(command, seconds) }
   @filter.predict(@average_state(), [[1.0, seconds], [0.0, 1.0]])
-  drift = drag_drift * settings.comfort_acceleration * seconds.sqrt()
+  share = if @may_be_standing { standing_drift } else { drag_drift }
+  drift = share * settings.comfort_acceleration * seconds.sqrt()
   @filter.disturb([drift * seconds / 2.0, drift])
 
   // A fault in the models gives a run of similar surprises, so only their changes count as noise.
@@ -104,20 +139,22 @@ pub fn Response.update(edit self, settings: Settings, command: F64, seconds: F64
   @filter.learn_noise(@noise() * (surprise - @last_surprise) / (2.0).sqrt())
   @last_surprise = surprise
 
-  // Brakes hold a vehicle at rest, where its speed says nothing about its lag or the drag.
-  is_moving = not @is_at_rest()
+  // Standing with the brakes on says nothing about the drag. Standing while pushed shows that
+  // there's more of it. Neither says anything about the lag, until the drag has been tested.
+  shows_drag = is_pushed or not @is_at_rest()
+  @may_be_standing = @is_at_rest() or speed <= 2.0 * @noise()
 
   // Small changes of command are mostly the follower chasing its own sensor's noise. Learning from
   // those would make the lag look shorter than it is.
   usual_command = @models[model_count - 1].drive
-  is_telling = is_moving and (command - usual_command).abs() > least_change * @noise()
+  is_telling = @is_under_way(settings) and (command - usual_command).abs() > least_change * @noise()
 
   [speed_gain, drag_gain] = @filter.gains()
   fading = (-seconds / memory).exp()
   for edit model in @models {
     miss = speed - model.speed
     model.speed += speed_gain * miss
-    if is_moving { model.drag += drag_gain * miss }
+    if shows_drag { model.drag += drag_gain * miss }
     model.misses *= fading
     if is_telling { model.misses += (1.0 - speed_gain) * miss * miss }
   }
@@ -126,6 +163,10 @@ pub fn Response.update(edit self, settings: Settings, command: F64, seconds: F64
   @weigh(settings)
   @filter.mean = @average_state()
   @cautious_lag += (@longest_likely_lag() - @cautious_lag) * (1.0 - (-seconds / smoothing).exp())
+
+  // The filter's errors shrink by about half of its speed gain at each step, so this outlasts them.
+  @untested_drag *= 1.0 - speed_gain / 3.0
+  if @may_be_standing { @untested_drag = max(-@drag(), 0.0) }
 }
 
 fn Model.apply(edit self, command: F64, seconds: F64) {

@@ -6,6 +6,8 @@ pub type Ripple {
   swings: Swings? = none,
   // How many seconds the follower has been cruising for.
   cruised_for: F64 = 0.0,
+  // For how many more seconds the follower counts as moving off.
+  moving_off_for: F64 = 0.0,
   // The mean squares of the two vehicles' swings.
   own_power: F64 = 0.0,
   leader_power: F64 = 0.0,
@@ -27,6 +29,7 @@ pub data Sample {
   gap_noise: F64,
   is_cruising: Bool = false,
   is_stale: Bool = false,
+  is_under_way: Bool = true,
 }
 
 data Swings { own: Swing, leader: Swing, last: Sample }
@@ -77,14 +80,16 @@ pub fn Ripple.update(edit self, sample: Sample, seconds: F64, largest_margin: F6
 // Returns how far the follower's speed and the leader's are from their averages.
 fn Ripple.measure_swings(edit self, now: Sample, seconds: F64) -> (F64, F64) {
   @cruised_for = if now.is_cruising { @cruised_for + seconds } else { 0.0 }
+  @moving_off_for = if now.is_under_way { max(@moving_off_for - seconds, 0.0) } else { slow_time }
   if now.is_stale or @cruised_for > longest_cruise {
     @swings = none
     return (0.0, 0.0)
   }
 
-  // Closing in on a leader, or dropping back from one, isn't a ripple.
+  // Closing in on a leader, or dropping back from one, isn't a ripple. Nor is catching up after a
+  // first start, which unknown drag can delay. Later stops and starts count, as they may be a wave.
   edit swings = @swings else {
-    if (now.gap - now.wanted_gap).abs() <= 0.05 * now.wanted_gap {
+    if @moving_off_for == 0.0 and (now.gap - now.wanted_gap).abs() <= 0.05 * now.wanted_gap {
       level = Swing { quick: now.speed, slow: now.speed }
       @swings = Swings { own: level, leader: level, last: now }
     }

@@ -2,7 +2,7 @@ import following { Ahead, Command, Reading, Settings }
 import random
 import ../demo/line { Line, Sensors }
 import ../demo/vehicle { Vehicle }
-import ./helpers { ordinary_sensors, run }
+import ./helpers { command_of, ordinary_sensors, run }
 
 // A kind of vehicle, with its true lag.
 data Kind { settings: Settings, lag: F64 }
@@ -206,4 +206,31 @@ test "a queue on a hill moves off again after each stop" (percent: Percent, seed
     expect going.farthest < 15.0 and line.cars.all(it => it.vehicle.speed.is_near(3.0, 0.5))
     expect run(edit line, 30s, -1.0).closest > 1.0
   }
+}
+
+test "a held follower's stopping distance covers what it would do if it were freed" (
+  gap: Tenths,
+  held_for: Seconds,
+) {
+  kind = each(cart, car)
+  var line = standing(kind, 0.0, kind.settings.standstill_gap * F64(gap) / 10.0, none)
+  line.cars[0].vehicle.slope = held_fast
+  _ = run(edit line, 1s + held_for * 1s)
+
+  var freed = Vehicle { ..vehicle_of(line), position: 0.0, slope: 0.0 }
+  freed.advance(command_of(line).acceleration, line.period)
+  for _ in 0..100 { freed.advance(-kind.settings.hard_braking, line.period) }
+  expect freed.position <= command_of(line).stopping_distance
+}
+
+// The true lag is up to 0.9 s, and the follower's guess is 0.4 s.
+test "it stops behind a leader that slams on its brakes just after a hill start" (
+  percent: Percent,
+  driving_for: Multiple,
+  seed: u16,
+) {
+  kind = Kind { ..car, lag: each(0.1, 0.4, 0.9) }
+  var line = standing(kind, drag_of(kind, percent), 2.0, seed)
+  _ = run(edit line, driving_for * 2s, each(0.5, 1.5))
+  expect run(edit line, 15s, -8.0).closest > 1.0
 }

@@ -75,3 +75,10 @@ test "an emergency stop at the head of a line causes no crash behind it" {
   _ = run(edit line, 60s)
   expect run(edit line, 60s, -8.0).closest > 0.5
 }
+
+test "a wave that brings a line to a stop on a hill is still measured, and damped" {
+  var line = Line.new(Settings {}, Vehicle { speed: 1.0, lag: 0.4, slope: -0.9 }, 12, 3.8)
+  line.sensors = ordinary_sensors
+  _ = ripple(edit line, 400s, 1.0, 0.3)
+  expect ripple(edit line, 100s, 1.0, 0.3) < 0.95
+}
