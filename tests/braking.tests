@@ -121,3 +121,18 @@ test "it keeps clear with one noisy reading a second" {
   _ = run(edit line, 60s)
   expect run(edit line, 30s, -8.0).closest > 0.5
 }
+
+test "noise in the first gaps doesn't make a waiting follower brake hard" {
+  settings = each(Settings {}, Settings.cart())
+  var follower = Follower.new(settings)
+  for tick in 0..5 {
+    distance = settings.standstill_gap + settings.gap_noise * each(-4.0, 0.0, 4.0)
+    reading = Reading {
+      time: tick * settings.period,
+      speed: 0.0,
+      ahead: :gap(Gap { leader: 1, distance }),
+    }
+
+    expect follower.step(reading).mode != :braking_hard
+  }
+}

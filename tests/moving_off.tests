@@ -77,8 +77,8 @@ test "a cart on a rise waits for ten minutes, and then follows" {
   expect_cart_to_wait_and_follow(0.3, 10m, each(none, some(u16(each(0..10)))))
 }
 
-test "a car on a hill keeps up with a leader that leaves" (seed: u16) {
-  var line = standing(car, 0.8, 2.0, each(none, some(seed)))
+fn expect_car_to_keep_up(seed: u16?) {
+  var line = standing(car, 0.8, 2.0, seed)
   for (duration, acceleration) in [(5s, 0.0), (60s, 0.5)] {
     seen = run(edit line, duration, acceleration, 10.0)
     expect seen.farthest <= 28.0 and seen.longest_lag < 1.0 and not seen.modes.has(:braking_hard)
@@ -86,6 +86,12 @@ test "a car on a hill keeps up with a leader that leaves" (seed: u16) {
 
   expect 16.0 <= line.gap(0) <= 22.0
 }
+
+test "a car on a hill keeps up with a leader that leaves" (seed: u16) {
+  expect_car_to_keep_up(each(none, some(seed)))
+}
+
+test "it does so even if its first two gaps are 0.7 m apart" { expect_car_to_keep_up(5258) }
 
 test "a follower that was held fast comes to rest behind its leader" (seed: u16) {
   (kind, gap, least) = each((cart, 0.5, 0.075), (car, 6.0, 1.0))
