@@ -55,5 +55,6 @@ None.
   but a near one counts at once toward hard braking.
 - A message that says the leader is slower than it looks is believed, so a false one can cause hard
   braking. A message never adds room.
-- Vehicles only go forward. A slightly negative speed or gap is accepted, as noise.
+- Vehicles only go forward. A slightly negative speed or gap is accepted, as noise. A leader that
+  seems to reverse takes room away only beyond what noise explains, which is more for a new leader.
 - A setting that's a plain number has to be from 0.000001 to 1,000,000, and `lag` at most 5 s.

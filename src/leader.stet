@@ -100,8 +100,8 @@ pub fn Leader.room(self, settings: Settings, time: Duration) -> F64 {
   var speed = if @sighting.speed >= 0.0 {
     max(@sighting.speed - doubt, 0.0)
   } else {
-    // Noise often makes a parked leader seem to reverse.
-    min(@sighting.speed + 2.0 * @sighting.speed_spread, 0.0)
+    // Noise often makes a parked leader seem to reverse, and does so fastest in its first gaps.
+    min(@sighting.speed + (if is_new { 5.0 } else { 2.0 }) * @sighting.speed_spread, 0.0)
   }
 
   if @announced_motion(settings, time) is some(announced) { speed = min(speed, announced.speed) }
