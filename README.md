@@ -105,7 +105,7 @@ and the widening of the gap. So is all that depends on them:
   time gap, and damp it within minutes when they may adapt.
 - From rest, it moves off and keeps up against any steady drag up to 60% of `comfort_acceleration`,
   without braking hard or taking the drag for lag. The slower the cruise speed, the longer it takes
-  to find the drag: up to 6 s for a car that's to cruise at 0.25 m/s.
+  to find the drag: up to 6 s after its brakes let go, for a car that's to cruise at 0.25 m/s.
 - After being held fast, it stops at least half of `standstill_gap` short of a parked leader.
 
 Nothing has been tried on a real vehicle.

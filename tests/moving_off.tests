@@ -144,10 +144,13 @@ test "on a clear track it moves off and cruises against any drag" (
   var line = alone(kind, cruise_speed, drag_of(kind, percent), each(none, some(seed)))
   start = blind_for * 1s
   while line.time < start { _ = step_alone(edit line, :unknown) }
+
+  // A blind follower has its brakes on, and on the level too a car takes 2 s to ease them off.
+  deadline = start + 6s + if blind_for > 0 { 2s } else { 0s }
   while line.time < start + 40s {
     _ = step_alone(edit line, :clear)
     expect line.cars[0].follower.lag() < kind.lag + 0.6
-    if line.time >= start + 6s { expect vehicle_of(line).position >= 0.015 }
+    if line.time >= deadline { expect vehicle_of(line).position >= 0.015 }
     if line.time >= start + 30s {
       expect vehicle_of(line).speed.is_near(cruise_speed, 3.0 * noise)
     }
