@@ -48,9 +48,11 @@ None.
   as long as it stands. That isn't taken for lag, and doesn't set off hard braking.
 - A standing follower pushes only as hard as it could stop from in half of its room, if all drag
   vanished. So on a hill, one with a long lag or period waits for a wider gap before it moves off.
-- The stopping distance counts on no drag at rest, and on more of it over the first seconds of moving.
+- The stopping distance counts on no drag at rest, and on more of it over the first seconds of
+  moving.
 - A follower that comes free close behind its leader lurches, and may brake hard.
-- Ripples aren't measured until 8 s after a first start behind a leader. Later stops and starts count.
+- Ripples aren't measured until 8 s after a first start behind a leader. Later stops and starts
+  count.
 - A gap that's repeated or out of order is ignored. One wild gap is left out of the leader's speed,
   but a near one counts at once toward hard braking.
 - A message that says the leader is slower than it looks is believed, so a false one can cause hard
