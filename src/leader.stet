@@ -28,7 +28,7 @@ pub type Leader {
 
 // What the last trusted gap showed. It isn't extrapolated, as the leader may have been braking
 // since.
-data Sighting { position: F64, speed: F64, speed_spread: F64 }
+data Sighting { time: Duration, position: F64, speed: F64, speed_spread: F64 }
 
 data Heard { sent_at: Duration, motion: Motion }
 
@@ -60,7 +60,7 @@ pub fn Leader.new(
     measured_at: time - gap.age,
     first_seen_at: time,
     scatter: Scatter.new(time - gap.age, position),
-    sighting: Sighting { position, speed: own.speed, speed_spread },
+    sighting: Sighting { time: time - gap.age, position, speed: own.speed, speed_spread },
     silence: gap.age.float_seconds(),
   }
 
@@ -156,8 +156,10 @@ pub fn Leader.measure(edit self, settings: Settings, gap: Gap, time: Duration, o
       return
     }
 
+    // The gap may have jumped, or the leader may have been braking ever since the last trusted one.
+    unseen = (@measured_at - @sighting.time).float_seconds()
     @filter.disturb([3.0 * (position - @filter.mean[0]), 0.0, 0.0])
-    @filter.disturb([0.0, settings.leader_braking * interval.float_seconds(), 0.0])
+    @filter.disturb([0.0, settings.leader_braking * unseen, 0.0])
     @filter.disturb([0.0, 0.0, settings.leader_braking / 2.0])
   }
 
@@ -167,6 +169,7 @@ pub fn Leader.measure(edit self, settings: Settings, gap: Gap, time: Duration, o
   // Braking ends at rest. Otherwise the estimate would overshoot, and have the leader reversing.
   if @filter.mean[1] < 0.0 { @filter.mean[2] = max(@filter.mean[2], 0.0) }
   @sighting = Sighting {
+    time: @measured_at,
     position: min(@filter.mean[0] - 2.0 * @filter.spread(0), position),
     speed: @filter.mean[1],
     speed_spread: @filter.spread(1),
