@@ -38,6 +38,9 @@ const acceleration_drift = 0.125
 // A gap that's this many standard deviations from what was expected may be a false echo.
 const outlier_surprise = 4.0
 
+// A leader is no longer new once its gaps span more than this, however long they stay fresh.
+const settling_time = 500ms
+
 // A silence is forgotten with this time constant, in seconds.
 const silence_memory = 30.0
 
@@ -96,6 +99,7 @@ pub fn Leader.room(self, settings: Settings, time: Duration) -> F64 {
   // A new leader's speed gets the benefit of the doubt, or each lane change would mean hard
   // braking.
   is_new = time - @first_seen_at <= settings.stale_after
+    and @sighting.time - @first_seen_at <= settling_time
   doubt = @hidden_speed(settings) + if is_new { 0.0 } else { 2.0 * @sighting.speed_spread }
   var speed = if @sighting.speed >= 0.0 {
     max(@sighting.speed - doubt, 0.0)

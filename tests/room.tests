@@ -50,6 +50,7 @@ type Steps = Int where 0 <= it <= 3
 const all_settings = [
   Settings {},
   Settings { hard_braking: 5.0, leader_braking: 9.0 },
+  Settings { stale_after: 1m },
   Settings.cart(),
 ]
 
@@ -79,4 +80,10 @@ test "a close follower stops in time when gaps are lost as the leader brakes" {
   line.sensors = Sensors { ..ordinary_sensors, loss: 0.3 }
   _ = run(edit line, 40s)
   expect run(edit line, 15s, -8.0).closest > 0.5
+}
+
+test "a long `stale_after` doesn't prolong a new leader's benefit of the doubt" {
+  usual = settled(Settings {}, 20.0)
+  patient = settled(Settings { stale_after: 1m }, 20.0)
+  expect command_of(patient).room == command_of(usual).room
 }
