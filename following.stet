@@ -225,11 +225,14 @@ fn Follower.decide(self, reading: Reading, elapsed: Duration) -> Command {
   acceleration = comfort.limit(@settings, previous, plan.acceleration, elapsed)
 
   push = @response.greatest_push(acceleration)
-  stopping_distance = braking.stopping_distance(@settings, reading.speed, push, reaction)
+  stopping_distance = braking.stopping_distance(reading.speed, push, reaction, @deceleration())
+  proof braking.weaker_goes_further(reading.speed, @deceleration(), @settings.hard_braking)
   command = Command { acceleration, mode: plan.mode, time_gap, is_stale, stopping_distance, room }
   if stopping_distance <= room { return command }
   Command { ..command, acceleration: -@settings.hard_braking, mode: :braking_hard }
 }
+
+fn Follower.deceleration(self) -> F64 { braking.deceleration(@settings, @response.drag()) }
 
 fn Follower.room(self, reading: Reading) -> F64 {
   leader = @leader else return F64.infinity()
@@ -300,7 +303,7 @@ fn Follower.against_drag(self, wanted: F64, reaction: F64, room: F64) -> F64 {
   // room, so that neither the push itself nor noise sets off hard braking.
   doubt = @response.doubtful_drag()
   speed = @response.motion().speed
-  safe = braking.acceleration_within(@settings, speed, room / 2.0, reaction) - doubt
+  safe = braking.acceleration_within(speed, room / 2.0, reaction, @deceleration()) - doubt
   acceleration = if @response.may_be_standing {
     // Drag is found at a rate that's proportional to the push. So a gentle start pushes harder once
     // it has met some, or it would take far longer than a brisk one.

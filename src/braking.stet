@@ -1,5 +1,5 @@
 // The times and distances that decide hard braking.
-import ./settings { Settings, shortest_lag }
+import ./settings { Settings, first_bad, shortest_lag }
 
 // The seconds until a decision takes effect. After a late step, the next may be as late.
 pub fn reaction_time(settings: Settings, elapsed: Duration, lag: F64) -> F64 {
@@ -8,29 +8,39 @@ pub fn reaction_time(settings: Settings, elapsed: Duration, lag: F64) -> F64 {
   max(settings.period, elapsed).float_seconds() + max(lag, shortest_lag.float_seconds())
 }
 
-// How far the follower goes if it keeps accelerating for its reaction time, and then brakes hard.
-// A first-order lag never takes it further than this plain delay does.
-pub fn stopping_distance(settings: Settings, speed: F64, acceleration: F64, reaction: F64) -> F64 {
-  claim if acceleration.is_nan() { result.is_nan() }
-  claim if speed >= 0.0 and not (reaction < 0.0) and settings.hard_braking > 0.0 {
-    result.is_nan() or result >= speed * speed / (2.0 * settings.hard_braking)
+// How fast hard braking slows the follower down. A downhill slope takes its share of the brakes,
+// but drag isn't counted on to help. The floor keeps distances finite when the estimate is wild.
+pub fn deceleration(settings: Settings, drag: F64) -> F64 {
+  claim if first_bad(settings) is none {
+    result.is_nan() or 1e-8 <= result <= settings.hard_braking
+  }
+
+  max(settings.hard_braking - max(drag, 0.0), settings.hard_braking / 10.0)
+}
+
+// How far the follower goes if it keeps accelerating for its reaction time, and then slows down
+// at the rate `braking`. A first-order lag never takes it further than this plain delay does.
+pub fn stopping_distance(speed: F64, acceleration: F64, reaction: F64, braking: F64) -> F64 {
+  claim if acceleration.is_nan() or braking.is_nan() { result.is_nan() }
+  claim if speed >= 0.0 and not (reaction < 0.0) and braking > 0.0 {
+    result.is_nan() or result >= speed * speed / (2.0 * braking)
   }
 
   start = max(speed, 0.0)
   gained = max(acceleration, 0.0) * reaction
 
   // Gaining that speed takes the reaction time, and losing it again takes a little more.
-  delay = reaction + gained / settings.hard_braking
-  start * start / (2.0 * settings.hard_braking) + (start + gained / 2.0) * delay
+  delay = reaction + gained / braking
+  start * start / (2.0 * braking) + (start + gained / 2.0) * delay
 }
 
 // The acceleration whose stopping distance is `distance`, or zero if even that takes it further.
-pub fn acceleration_within(settings: Settings, speed: F64, distance: F64, reaction: F64) -> F64 {
-  spare = max(distance - stopping_distance(settings, speed, 0.0, reaction), 0.0)
+pub fn acceleration_within(speed: F64, distance: F64, reaction: F64, braking: F64) -> F64 {
+  spare = max(distance - stopping_distance(speed, 0.0, reaction, braking), 0.0)
 
-  // Gaining some speed adds ((base + gained)² - base²) / (2 × hard_braking) to the distance.
-  base = max(speed, 0.0) + settings.hard_braking * reaction / 2.0
-  ((base * base + 2.0 * settings.hard_braking * spare).sqrt() - base) / reaction
+  // Gaining some speed adds ((base + gained)² - base²) / (2 × braking) to the distance.
+  base = max(speed, 0.0) + braking * reaction / 2.0
+  ((base * base + 2.0 * braking * spare).sqrt() - base) / reaction
 }
 
 // How far the follower can go, if a leader at this position and speed brakes as hard as it can.
@@ -59,11 +69,21 @@ pub fn leader_braking(settings: Settings) -> F64 {
   max(settings.leader_braking, settings.hard_braking)
 }
 
-expect stopping_distance(Settings {}, 20.0, 0.0, 0.5) == 10.0 + 25.0
-expect stopping_distance(Settings {}, 20.0, -3.0, 0.5) == 10.0 + 25.0
-expect stopping_distance(Settings {}, 18.0, 2.0, 1.0) == 19.0 + 25.0
-expect acceleration_within(Settings {}, 18.0, 19.0 + 25.0, 1.0) == 2.0
-expect acceleration_within(Settings {}, 18.0, 19.0, 1.0) == 0.0
+// Weaker brakes need no less distance.
+pub proof fn weaker_goes_further(speed: F64, weaker: F64, stronger: F64) {
+  claim if 1e-8 <= weaker <= stronger <= 1e6 and speed >= 0.0 {
+    speed * speed / (2.0 * stronger) <= speed * speed / (2.0 * weaker)
+  }
+}
+
+expect deceleration(Settings {}, 1.5) == 6.5
+expect deceleration(Settings {}, -1.5) == 8.0
+expect deceleration(Settings {}, 99.0) == 0.8
+expect stopping_distance(20.0, 0.0, 0.5, 8.0) == 10.0 + 25.0
+expect stopping_distance(20.0, -3.0, 0.5, 8.0) == 10.0 + 25.0
+expect stopping_distance(18.0, 2.0, 1.0, 8.0) == 19.0 + 25.0
+expect acceleration_within(18.0, 19.0 + 25.0, 1.0, 8.0) == 2.0
+expect acceleration_within(18.0, 19.0, 1.0, 8.0) == 0.0
 expect room(Settings {}, 30.0, 20.0) == 30.0 + 25.0 - 1.0
 expect room(Settings {}, 30.0, -4.0) == 30.0 - 1.0 - 1.0
 expect room(Settings { leader_braking: 2.0 }, 30.0, 20.0) == 30.0 + 25.0 - 1.0

@@ -1,0 +1,68 @@
+// Compares the stopping distance that a follower reports with how far its vehicle would really go.
+import following { Command, Settings }
+import random
+import ../demo/line { Line, Sensors }
+import ../demo/vehicle { Vehicle }
+import ./helpers { command_of, ordinary_sensors, run }
+
+// How far the vehicle goes if it obeys a command until the next step, and then brakes hard.
+fn true_stopping_distance(
+  start: Vehicle,
+  settings: Settings,
+  command: Command,
+  wait: Duration,
+) -> F64 {
+  var vehicle = Vehicle { ..start, position: 0.0 }
+  vehicle.advance(command.acceleration, wait)
+  while vehicle.speed > 0.0 or vehicle.acceleration() > 0.0 {
+    vehicle.advance(-settings.hard_braking, 100ms)
+  }
+
+  vehicle.position
+}
+
+// Runs one period, and returns how far the reported stopping distance exceeds the true one.
+fn spare_distance(edit line: Line, head_acceleration: F64) -> F64 {
+  vehicle = line.cars[0].vehicle
+  line.advance(head_acceleration)
+  command = command_of(line)
+  settings = line.cars[0].follower.settings
+  command.stopping_distance - true_stopping_distance(vehicle, settings, command, line.period)
+}
+
+type Speed = Int where 1 <= it <= 29
+type Percent = Int where 0 <= it <= 100
+
+const truck = Settings { hard_braking: 5.0, leader_braking: 9.0 }
+
+// This one has no lag, and so no spare distance from allowing for it.
+const nimble = Settings { min_time_gap: 100ms, lag: 0s }
+
+// A follower whose lag is as its settings say, which has followed its leader down a slope for 40 s.
+fn downhill(settings: Settings, speed: Speed, slope: F64, sensors: Sensors, seed: Int) -> Line {
+  vehicle = Vehicle { speed: F64(speed), lag: settings.lag.float_seconds(), slope }
+  var line = Line.new(settings, vehicle, 1, 2.0 + 3.0 * F64(speed))
+  line.sensors = sensors
+  line.rng = random.new(seed)
+  _ = run(edit line, 40s)
+  line
+}
+
+test "the stopping distance allows for a downhill slope, all the way to the stop" {
+  speed: Speed = each(5, 15, 29)
+  var line = downhill(each(Settings {}, truck, nimble), speed, each(0.5, 1.5), Sensors {}, 1)
+
+  // A lag that hasn't been learned is taken to be about twice the guess.
+  expect 0.0 <= spare_distance(edit line, 0.0) < 0.6 * F64(speed)
+}
+
+test "it stops behind a leader that slams on its brakes, going downhill" (
+  speed: Speed,
+  steepness: Percent,
+  seed: u16,
+) {
+  settings = each(Settings {}, truck, nimble)
+  slope = settings.comfort_acceleration * F64(steepness) / 100.0
+  var line = downhill(settings, speed, slope, ordinary_sensors, seed)
+  expect run(edit line, 30s, -settings.leader_braking).closest > 0.5
+}
