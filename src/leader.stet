@@ -14,6 +14,8 @@ pub type Leader {
   filter: Filter<3>,
   pub readonly measured_at: Duration,
   first_seen_at: Duration,
+  // Whether its speed is still the guess that it matches the follower's.
+  is_seen_once: Bool = true,
   // The follower's own position.
   travelled: F64 = 0.0,
   scatter: Scatter,
@@ -88,7 +90,8 @@ pub fn Leader.announced_motion(self, settings: Settings, time: Duration) -> Moti
   if time - heard.sent_at > settings.stale_after { return none }
   announced = heard.motion.after((time - heard.sent_at).float_seconds())
   observed = @observed_motion(time)
-  if announced.speed > observed.speed + 3.0 * @filter.spread(1) { return none }
+  leeway = if @is_seen_once { 0.0 } else { 3.0 * @filter.spread(1) }
+  if announced.speed > observed.speed + leeway { return none }
   if announced.acceleration > observed.acceleration + 3.0 * @filter.spread(2) { return none }
   announced
 }
@@ -168,6 +171,7 @@ pub fn Leader.measure(edit self, settings: Settings, gap: Gap, time: Duration, o
   }
 
   @outlier = 0.0
+  @is_seen_once = false
   @filter.observe(position)
 
   // Braking ends at rest. Otherwise the estimate would overshoot, and have the leader reversing.

@@ -61,6 +61,19 @@ test "a new leader that says it's parked gets hard braking at first sight" {
   expect command.mode == :braking_hard
 }
 
+test "a leader that's been seen only once is believed only if it says that it's slower" {
+  var follower = settled()
+  (said, believed) = each((15.0, 15.0), (25.0, 20.0))
+  message = Message { sender: 2, speed: said, acceleration: 0.0 }
+  _ = hear(edit follower, 50, message, leader: 2)
+  expect follower.leader_estimate()?.speed == believed
+
+  // A second gap that agrees with the message is enough.
+  gap = Gap { leader: 2, distance: 40.0 + (said - 20.0) / 10.0 }
+  _ = follower.step(Reading { time: 5100ms, speed: 20.0, ahead: :gap(gap), message })
+  expect follower.leader_estimate()?.speed == said
+}
+
 test "a message never adds room" (speed: i8, acceleration: i8, is_new: Bool) {
   var told = settled(), untold = settled()
   sender = if is_new { 2 } else { 1 }
