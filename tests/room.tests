@@ -1,5 +1,5 @@
 // Compares the room that a follower reports with the room that there really is.
-import following { Ahead, Gap, Reading, Settings }
+import following { Ahead, Command, Follower, Gap, Message, Reading, Settings }
 import random
 import ../demo/line { Line, Sensors }
 import ./helpers { command_of, ordinary_sensors, pair, run }
@@ -86,4 +86,99 @@ test "a long `stale_after` doesn't prolong a new leader's benefit of the doubt" 
   usual = settled(Settings {}, 20.0)
   patient = settled(Settings { stale_after: 1m }, 20.0)
   expect command_of(patient).room == command_of(usual).room
+}
+
+test "the room isn't needlessly understated behind a steady leader" (pace: Percent) {
+  settings = each(all_settings)
+  speed = settings.cruise_speed * F64(pace) / 100.0
+  var line = settled(settings, speed)
+  room = true_room(line)
+  line.advance(0.0)
+  expect command_of(line).room > room - 0.4 * speed
+}
+
+test "noise overstates the room by less than the standstill gap" (pace: Percent, seed: u16) {
+  var line = pair(0.3 * F64(pace), 2.0 + F64(pace))
+  line.rng = random.new(seed)
+  line.sensors = Sensors { ..ordinary_sensors, loss: each(0.0, 0.3), has_radio: each(false, true) }
+  _ = run(edit line, 10s)
+  for _ in 0..60 {
+    room = true_room(line)
+    line.advance(-8.0)
+    expect command_of(line).room < room + 2.0
+  }
+}
+
+// The tests below give a car its readings by hand, ten a second.
+fn show(
+  edit follower: Follower,
+  tick: Int,
+  speed: F64,
+  distance: F64?,
+  said: F64? = none,
+) -> Command {
+  ahead: Ahead = if distance is some(it) { :gap(Gap { leader: 1, distance: it }) } else { :unknown }
+  message = said.map(it => Message { sender: 1, speed: it, acceleration: 0.0 })
+  follower.step(Reading { time: tick * 100ms, speed, ahead, message })
+}
+
+// A car that has seen its leader hold a gap of 40 m at 20 m/s, for so many ticks.
+fn following_for(ticks: Int) -> Follower {
+  var follower = Follower.new()
+  for tick in 0..ticks { _ = show(edit follower, tick, 20.0, 40.0) }
+  follower
+}
+
+test "a leader that's seen once matches the follower's speed, less what noise could hide" {
+  // Braking at 8 m/s², it loses this much speed before it has fallen back by twice the noise.
+  hidden = (2.0 * 8.0 * 0.2).sqrt()
+  speed = each(1.0, 10.0, 30.0)
+  slowest = max(speed - hidden, 0.0)
+  var follower = Follower.new()
+  room = show(edit follower, 0, speed, 50.0).room
+  expect room.is_near(50.0 + slowest * slowest / 16.0 - 1.0, 1e-9)
+}
+
+test "a parked vehicle with no radio gets hard braking at its second gap" {
+  var follower = Follower.new()
+  expect show(edit follower, 0, 20.0, 36.0).mode != :braking_hard
+  expect show(edit follower, 1, 20.0, 34.0).mode == :braking_hard
+}
+
+test "a message that the leader is slower takes room away, whether or not the leader is new" {
+  tick = each(0, 3, 6, 600)
+  var follower = following_for(tick)
+  command = show(edit follower, tick, 20.0, 40.0, said: 4.0)
+  expect command.room.is_near(40.0 + 1.0 - 1.0, 0.2)
+}
+
+test "a leader that reverses takes room away, even while it's new" {
+  var follower = Follower.new()
+  for tick in 0..50 {
+    distance = 100.0 - 1.2 * F64(tick)
+    taken = distance - 1.0 - show(edit follower, tick, 0.0, distance).room
+
+    // It takes 9 m to stop from 12 m/s. The first gaps leave its speed in more doubt.
+    if tick >= 3 {
+      expect (if tick <= 5 { 3.0 } else { 7.0 }) < taken < 9.5
+    }
+  }
+}
+
+test "the room shrinks as the follower moves, until a gap is trusted again" {
+  var follower = following_for(50)
+  var room = show(edit follower, 50, 20.0, 40.0).room
+
+  // The 90 m is a false echo, which also makes the gaps seem a little noisier.
+  for tick, distance in [none, some(90.0), none, none] {
+    room -= 2.0
+    expect room - 0.5 < show(edit follower, 51 + tick, 20.0, distance).room < room + 1e-9
+  }
+}
+
+test "hard braking holds back a quarter of a second's travel" {
+  var follower = Follower.new()
+  first = show(edit follower, 0, 20.0, 10.0)
+  expect first.mode == :braking_hard
+  expect show(edit follower, 1, 20.0, none).room.is_near(first.room - 2.0 - 5.0, 1e-9)
 }
