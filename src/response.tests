@@ -66,3 +66,26 @@ test "chasing the speed sensor's noise doesn't make the lag look short" {
   // It starts at 0.84.
   expect lags.sorted()[10] > 0.8 and lags.all(lag => lag > 0.4)
 }
+
+test "the greatest push covers the slope, a new command, and the drive left by an old one" {
+  slope = each(-0.5, 0.0, 1.0)
+  response = learn(Vehicle { speed: 20.0, lag: 0.4, slope }, [1.5, 1.5], 0.0)
+  (command, drive) = each((-3.0, 1.5), (2.5, 2.5))
+  expect response.greatest_push(command).is_near(drive + slope, 0.1)
+}
+
+test "drag that held the vehicle is counted on only after some seconds of moving" {
+  var car = Vehicle { lag: 0.4, slope: -0.8 }, response = Response.new(Settings {}, 0.0)
+  var moving_for = 0s
+  for tick in 0..200 {
+    command = if tick < 100 { 0.8 } else { 1.5 }
+    car.advance(command, 100ms)
+    response.update(Settings {}, command, 0.1, car.speed)
+    if car.speed > 0.1 { moving_for += 100ms }
+
+    counted_on = command - response.greatest_push(command)
+    if moving_for == 0s { expect counted_on <= 1e-9 }
+    if moving_for <= 500ms { expect counted_on < 0.4 }
+    if moving_for >= 5s { expect counted_on.is_near(0.8, 0.1) }
+  }
+}

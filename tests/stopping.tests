@@ -66,3 +66,33 @@ test "it stops behind a leader that slams on its brakes, going downhill" (
   var line = downhill(settings, speed, slope, ordinary_sensors, seed)
   expect run(edit line, 30s, -settings.leader_braking).closest > 0.5
 }
+
+test "after a late step, the stopping distance allows for the next being as late" {
+  settings = each(Settings {}, nimble)
+  var line = downhill(settings, each(5, 29), 0.0, Sensors {}, 1)
+  line.period = each(300ms, 1s, 3s)
+  line.advance(0.0)  // This step is on time, and the next is the first that's late.
+  expect spare_distance(edit line, 0.0) >= 0.0
+}
+
+test "the stopping distance allows for a drive that's still pushing once the power is cut" {
+  // Some changes of speed reveal the lag, so that caution about it doesn't hide the push.
+  settings = Settings { cruise_speed: 60.0, comfort_acceleration: 4.0, lag: 200ms }
+  var line = downhill(settings, 15, 0.0, Sensors {}, 1)
+  for acceleration in [3.0, -3.0, 3.0, -3.0] { _ = run(edit line, 4s, acceleration) }
+  line.head.position += 1000.0
+  _ = run(edit line, 3s)
+
+  line.sensors.loss = 1.0
+  for _ in 0..10 { expect spare_distance(edit line, 0.0) >= 0.0 }
+  expect command_of(line).is_stale
+}
+
+test "the stopping distance doesn't count on drag that has just let go" {
+  settings = each(Settings {}, nimble, Settings.cart())
+  vehicle = Vehicle { lag: settings.lag.float_seconds(), slope: -1e6 }
+  var line = Line.new(settings, vehicle, 1, 100.0 * settings.standstill_gap)
+  _ = run(edit line, each(5s, 1m))
+  line.cars[0].vehicle.slope = 0.0
+  for _ in 0..3s / line.period { expect spare_distance(edit line, 0.0) >= 0.0 }
+}
