@@ -66,8 +66,10 @@ test "no readings make an estimate NaN or infinite, or jerk it outside an emerge
     }
 
     is_calm = command.mode != :braking_hard
-    if is_calm and not command.is_stale and last is some(before) {
-      expect (command.acceleration - before).abs() <= 4.0 * step.wait.time.float_seconds() + 1e-9
+    if is_calm and last is some(before) {
+      // Going stale cuts the power at once, but the brakes still come on gradually.
+      start = if command.is_stale { min(before, 0.0) } else { before }
+      expect (command.acceleration - start).abs() <= 4.0 * step.wait.time.float_seconds() + 1e-9
     }
 
     last = if is_calm { command.acceleration } else { none }

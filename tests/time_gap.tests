@@ -23,6 +23,14 @@ test "the gap widens while measurements are poor, and then returns to its minimu
   expect command_of(line).time_gap < least + 10ms and line.gap(0).is_near(usual_gap, 0.7)
 }
 
+test "the gap at rest grows with the gap's noise, once that's over a twelfth of it" {
+  (gap_noise, at_rest) = each((0.1, 2.0), (0.16, 2.0), (0.5, 4.0), (1.0, 7.0))
+  var line = pair(10.0, 100.0, Settings { gap_noise })
+  line.head.speed = 0.0
+  line.sensors = Sensors {}
+  expect run(edit line, 120s).closest > at_rest and line.gap(0) < 1.15 * at_rest
+}
+
 test "a vehicle that proves sluggish gets a wider time gap" {
   var line = pair(10.0, 30.0, lag: 1.2)
   for acceleration in [1.0, -1.0, 1.0, -1.0, 0.0] { _ = run(edit line, 8s, acceleration) }
@@ -46,6 +54,7 @@ test "a silent or frozen sensor goes stale, and the follower slows down" {
     expect command.is_stale == (tick > 5)
     if command.is_stale {
       expect command.acceleration < 0.0 and command.mode == :reopening
+      expect command.acceleration.is_near(max(-0.4 * F64(tick - 5), -3.0), 1e-9)
       expect command.time_gap >= last.time_gap
     }
 

@@ -35,6 +35,14 @@ test "ripples shrink along a line, so the time gap doesn't grow" {
   expect command_of(line).time_gap < 1850ms
 }
 
+// With exact estimates, this ripple would shrink to 1.1 m/s. With the lag ignored, it's 1.9 m/s.
+test "a sluggish follower cancels enough of its lag to damp a ripple" {
+  settings = Settings { min_time_gap: 2500ms, max_time_gap: 2500ms }
+  var line = line_of(1, settings, Vehicle { speed: 20.0, lag: 1.2 })
+  _ = ripple(edit line, 200s, 2.0, 0.6)
+  expect ripple(edit line, 100s, 2.0, 0.6) < 1.6
+}
+
 // This vehicle answers a command late and twice over, which its follower can't model.
 const overeager = Vehicle { speed: 20.0, lag: 1.0, strength: 2.0 }
 
