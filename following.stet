@@ -13,6 +13,7 @@ import ./src/motion { Motion }
 import ./src/reading as readings
 import ./src/response { Response }
 import ./src/ripple { Sample }
+import ./src/rounding
 import ./src/settings as setup
 import ./src/time_gap as time_gaps { Conditions }
 
@@ -100,6 +101,10 @@ pub fn Follower.step(edit self, reading: Reading) -> Command fails BadReading {
   claim if succeeds {
     result.mode == :braking_hard or can_stop(@settings, reading.speed, result.room)
   }
+
+  spec interval = if (old @time) is some(last) { reading.time - last } else { old @settings.period }
+  claim if succeeds { can_react(self, reading.speed, interval, result) }
+  claim if succeeds { predicts_its_stop(self, reading.speed, interval, result) }
 
   claim if succeeds { keeps_track_of_time(old self, self, reading) }
   claim if succeeds {
@@ -204,6 +209,8 @@ fn Follower.decide(self, reading: Reading, elapsed: Duration) -> Command {
 
   claim obeys_limits(@settings, result)
   claim result.mode == :braking_hard or can_stop(@settings, reading.speed, result.room)
+  claim can_react(self, reading.speed, elapsed, result)
+  claim predicts_its_stop(self, reading.speed, elapsed, result)
   claim @settings.min_time_gap <= result.time_gap <= @settings.max_time_gap
   claim result.is_stale == @is_stale(reading.time)
   claim if result.is_stale and @time is not none { result.time_gap >= @command.time_gap }
@@ -227,6 +234,13 @@ fn Follower.decide(self, reading: Reading, elapsed: Duration) -> Command {
   push = @response.greatest_push(acceleration)
   stopping_distance = braking.stopping_distance(reading.speed, push, reaction, @deceleration())
   proof braking.weaker_goes_further(reading.speed, @deceleration(), @settings.hard_braking)
+  spec travel = reading.speed * reaction
+  proof rounding.larger_sum(
+    reading.speed * reading.speed / (2.0 * @settings.hard_braking),
+    reading.speed * reading.speed / (2.0 * @deceleration()),
+    travel,
+    travel,
+  )
   command = Command { acceleration, mode: plan.mode, time_gap, is_stale, stopping_distance, room }
   if stopping_distance <= room { return command }
   Command { ..command, acceleration: -@settings.hard_braking, mode: :braking_hard }
@@ -331,6 +345,39 @@ spec fn obeys_limits(settings: Settings, command: Command) -> Bool {
 // Plain physics, which no estimate of the follower's lag or acceleration can talk it out of.
 spec fn can_stop(settings: Settings, speed: F64, room: F64) -> Bool {
   if speed >= 0.0 { speed * speed / (2.0 * settings.hard_braking) <= room }
+}
+
+// The seconds until it could brake: the wait for a next step that's as late as this one, and then
+// the lag that it plans for.
+spec fn time_to_react(follower: Follower, interval: Duration) -> F64 {
+  max(follower.settings.period, interval).float_seconds()
+    + max(follower.response.cautious_lag, 0.01)
+}
+
+// Unless it brakes hard, it has room to go on at its speed until it could brake, and then to stop.
+spec fn can_react(follower: Follower, speed: F64, interval: Duration, command: Command) -> Bool {
+  slowing = speed * speed / (2.0 * follower.settings.hard_braking)
+  if command.mode != :braking_hard and speed > 0.0 {
+    slowing + speed * time_to_react(follower, interval) <= command.room
+  }
+}
+
+// The stopping distance allows for the new command, a drive that's still pushing harder, a downhill
+// slope, and the loss of any drag that moving hasn't tested.
+spec fn predicts_its_stop(
+  follower: Follower,
+  speed: F64,
+  interval: Duration,
+  command: Command,
+) -> Bool {
+  response = follower.response
+  push = max(response.drive(), command.acceleration) + (response.drag() + response.doubtful_drag())
+  time = time_to_react(follower, interval)
+  brakes = follower.settings.hard_braking
+  deceleration = max(brakes - max(response.drag(), 0.0), brakes / 10.0)
+  if command.mode != :braking_hard {
+    braking.is_textbook_stop(command.stopping_distance, speed, push, time, deceleration)
+  }
 }
 
 // Only the gap sensor's reports keep the readings fresh, and only as of when they were measured.

@@ -1,4 +1,5 @@
 // The times and distances that decide hard braking.
+import ./rounding
 import ./settings { Settings, first_bad, shortest_lag }
 
 // The seconds until a decision takes effect. After a late step, the next may be as late.
@@ -26,12 +27,51 @@ pub fn stopping_distance(speed: F64, acceleration: F64, reaction: F64, braking: 
     result.is_nan() or result >= speed * speed / (2.0 * braking)
   }
 
+  claim if speed > 0.0 and reaction > 0.0 and braking > 0.0 {
+    result.is_nan() or result >= speed * speed / (2.0 * braking) + speed * reaction
+  }
+
+  claim is_textbook_stop(result, speed, acceleration, reaction, braking)
+
   start = max(speed, 0.0)
   gained = max(acceleration, 0.0) * reaction
 
   // Gaining that speed takes the reaction time, and losing it again takes a little more.
   delay = reaction + gained / braking
+  spec slowing = start * start / (2.0 * braking)
+  spec mean_speed = start + gained / 2.0
+  prove if speed > 0.0 and reaction > 0.0 and braking > 0.0 and not delay.is_nan() {
+    delay >= reaction
+      and mean_speed >= speed
+      and identical(speed * speed / (2.0 * braking), slowing)
+  }
+
+  proof rounding.larger_product(speed, mean_speed, reaction, delay)
+  proof rounding.larger_sum(
+    speed * speed / (2.0 * braking),
+    slowing,
+    speed * reaction,
+    mean_speed * delay,
+  )
   start * start / (2.0 * braking) + (start + gained / 2.0) * delay
+}
+
+// Whether `distance` is within a millimetre of what the laws of motion give. Outside these ranges,
+// rounding could exceed that.
+pub spec fn is_textbook_stop(
+  distance: F64,
+  speed: F64,
+  push: F64,
+  time: F64,
+  braking: F64,
+) -> Bool {
+  acceleration = max(push, 0.0)
+  top_speed = speed + acceleration * time
+  textbook =
+    speed * time + acceleration * time * time / 2.0 + top_speed * top_speed / (2.0 * braking)
+  if 0.0 <= speed <= 1000.0 and push <= 100.0 and 0.0 <= time <= 100.0 and 0.01 <= braking <= 1e6 {
+    distance.is_near(textbook, 0.001)
+  }
 }
 
 // The acceleration whose stopping distance is `distance`, or zero if even that takes it further.

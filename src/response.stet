@@ -88,9 +88,12 @@ pub fn Response.new(settings: Settings, speed: F64) -> Response {
 }
 
 pub fn Response.motion(self) -> Motion {
-  push = @average(model => model.drive) + @drag()
+  push = @drive() + @drag()
   Motion { speed: @filter.mean[0], acceleration: if @is_at_rest() { max(push, 0.0) } else { push } }
 }
+
+// The acceleration that the motor or the brakes are delivering, as they catch up with the commands.
+pub fn Response.drive(self) -> F64 { @average(model => model.drive) }
 
 // The acceleration that nobody commanded. It's negative uphill.
 pub fn Response.drag(self) -> F64 { @filter.mean[1] }
@@ -106,7 +109,7 @@ pub fn Response.is_under_way(self, settings: Settings) -> Bool {
 
 // The most that the vehicle could accelerate, from now until a command has taken effect.
 pub fn Response.greatest_push(self, command: F64) -> F64 {
-  max(@average(model => model.drive), command) + (@drag() + @doubtful_drag())
+  max(@drive(), command) + (@drag() + @doubtful_drag())
 }
 
 // The standard deviation of the speed sensor's error.
