@@ -216,7 +216,8 @@ fn Leader.measured_motion(self) -> Motion {
   Motion { speed: @filter.mean[1], acceleration: @filter.mean[2] }
 }
 
-// Where the leader was when the gap was measured, from where the follower is now.
+// Where the leader was when the gap was measured, from where the follower is now. The follower
+// can't have reversed since, whatever noise says.
 fn position_of(gap: Gap, own: Motion) -> F64 {
-  gap.distance - own.distance_in_last(gap.age.float_seconds())
+  gap.distance - max(own.distance_in_last(gap.age.float_seconds()), 0.0)
 }

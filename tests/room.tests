@@ -182,3 +182,14 @@ test "hard braking holds back a quarter of a second's travel" {
   expect first.mode == :braking_hard
   expect show(edit follower, 1, 20.0, none).room.is_near(first.room - 2.0 - 5.0, 1e-9)
 }
+
+// Noise can make a speed negative as the follower moves off.
+test "a late gap isn't lengthened by supposing that the follower has reversed since" {
+  var follower = Follower.new()
+  for tick in 0..10 {
+    _ = follower.step(Reading { time: tick * 100ms, speed: 0.0, ahead: :clear })
+  }
+
+  gap = Gap { leader: 1, distance: 3.0, age: 400ms }
+  expect follower.step(Reading { time: 1s, speed: -0.1, ahead: :gap(gap) }).room <= 3.0 - 1.0
+}
