@@ -8,7 +8,7 @@ must not panic
 
 import ./src/braking
 import ./src/comfort { Plan, Scene }
-import ./src/leader { Leader }
+import ./src/leader { Leader, Sighting }
 import ./src/motion { Motion }
 import ./src/reading as readings
 import ./src/response { Response }
@@ -106,6 +106,13 @@ pub fn Follower.step(edit self, reading: Reading) -> Command fails BadReading {
   claim if succeeds { can_react(self, reading.speed, interval, result) }
   claim if succeeds { predicts_its_stop(self, reading.speed, interval, result) }
 
+  claim if succeeds { follows_the_gaps(old self, self, reading, interval) }
+  claim if succeeds {
+    knows_its_room(self, old @command.mode, reading, result.room)
+  }
+
+  claim if succeeds { respects_the_gap(old self, self, reading, result.room) }
+
   claim if succeeds { keeps_track_of_time(old self, self, reading) }
   claim if succeeds {
     result.is_stale == not (@sensed_at() is some(at) and reading.time - at <= @settings.stale_after)
@@ -122,6 +129,7 @@ pub fn Follower.step(edit self, reading: Reading) -> Command fails BadReading {
   @estimate_self(reading, elapsed)
   @estimate_leader(reading, elapsed)
 
+  proof gap_caps_the_room(self, reading)
   @command = @decide(reading, elapsed)
   @time = reading.time
   @speed = reading.speed
@@ -159,6 +167,7 @@ fn Follower.estimate_self(edit self, reading: Reading, elapsed: Duration) {
 
 fn Follower.estimate_leader(edit self, reading: Reading, elapsed: Duration) {
   claim identical(self, Follower { ..old self, leader: @leader, clear_at: @clear_at })
+  claim follows_the_gaps(old self, self, reading, elapsed)
   claim keeps_track_of_time(old self, self, reading)
   claim keeps_leaders_apart(old self, self, reading)
 
@@ -183,6 +192,7 @@ fn Follower.estimate_leader(edit self, reading: Reading, elapsed: Duration) {
 fn Follower.measure_ripple(edit self, reading: Reading, elapsed: Duration) {
   claim identical(self, Follower { ..old self, leader: @leader })
   claim @leader?.id == (old @leader)?.id and @sensed_at() == (old self).sensed_at()
+  claim identical(@leader?.sighting, (old @leader)?.sighting)
 
   edit leader = @leader else return
   sample = Sample {
@@ -211,6 +221,7 @@ fn Follower.decide(self, reading: Reading, elapsed: Duration) -> Command {
   claim result.mode == :braking_hard or can_stop(@settings, reading.speed, result.room)
   claim can_react(self, reading.speed, elapsed, result)
   claim predicts_its_stop(self, reading.speed, elapsed, result)
+  claim knows_its_room(self, @command.mode, reading, result.room)
   claim @settings.min_time_gap <= result.time_gap <= @settings.max_time_gap
   claim result.is_stale == @is_stale(reading.time)
   claim if result.is_stale and @time is not none { result.time_gap >= @command.time_gap }
@@ -380,6 +391,58 @@ spec fn predicts_its_stop(
   }
 }
 
+// The leader is never placed beyond a gap that has just been measured. Without a new gap it stays
+// where it was, and the follower closes in. At first sight, its speed is the follower's.
+spec fn follows_the_gaps(
+  before: Follower,
+  after: Follower,
+  reading: Reading,
+  interval: Duration,
+) -> Bool {
+  leader = after.leader else return true
+  seen = leader.sighting
+  if before.leader is some(last) and last.id == leader.id {
+    if reading.ahead is :gap(gap) and reading.time - gap.age > last.measured_at {
+      return not (seen.distance > gap.distance)
+    }
+
+    moved = (before.speed + reading.speed) / 2.0 * interval.float_seconds()
+    identical(seen, Sighting { ..last.sighting, distance: last.sighting.distance - moved })
+  } else {
+    reading.ahead is :gap(gap)
+      and not (seen.distance > gap.distance)
+      and identical(seen.speed, reading.speed)
+  }
+}
+
+// The room ends where the leader would stop from that place, less the reserves.
+spec fn knows_its_room(follower: Follower, last_mode: Mode, reading: Reading, room: F64) -> Bool {
+  leader = follower.leader else return room == F64.infinity()
+  settings = follower.settings
+  speed = leader.sure_speed(settings, reading.time)
+  slowing = speed * speed.abs() / (2.0 * max(settings.leader_braking, settings.hard_braking))
+  usual = leader.sighting.distance + slowing - settings.standstill_gap / 2.0
+  identical(
+    room,
+    if last_mode is :braking_hard { usual - 0.25 * max(reading.speed, 0.0) } else { usual },
+  )
+}
+
+// However the doubts are worked out, a new gap caps the room: the leader can't stop any further off
+// than that gap, plus its braking distance at the speed that its gaps show.
+spec fn respects_the_gap(before: Follower, after: Follower, reading: Reading, room: F64) -> Bool {
+  :gap(gap) = reading.ahead else return true
+  leader = after.leader else return false
+  is_news = before.leader?.id != gap.leader or before.sensed_at() != after.sensed_at()
+  if is_news { not (room > most_room(after.settings, gap, leader)) }
+}
+
+spec fn most_room(settings: Settings, gap: Gap, leader: Leader) -> F64 {
+  speed = max(leader.sighting.speed, 0.0)
+  slowing = speed * speed / (2.0 * max(settings.leader_braking, settings.hard_braking))
+  gap.distance + slowing - settings.standstill_gap / 2.0
+}
+
 // Only the gap sensor's reports keep the readings fresh, and only as of when they were measured.
 spec fn keeps_track_of_time(before: Follower, after: Follower, reading: Reading) -> Bool {
   match reading.ahead {
@@ -411,4 +474,29 @@ spec fn is_acceptable(reading: Reading, last_time: Duration?) -> Bool {
   (if last_time is some(last) { reading.time > last })
     and reading.speed.abs() <= 1e6
     and (if reading.ahead is :gap(gap) { gap.distance.abs() <= 1e6 and gap.age >= 0s })
+}
+
+proof fn gap_caps_the_room(follower: Follower, reading: Reading) {
+  require is_acceptable(reading, none)
+
+  claim if reading.ahead is :gap(gap)
+      and follower.leader is some(leader)
+      and not (leader.sighting.distance > gap.distance) {
+    not (follower.room(reading) > most_room(follower.settings, gap, leader))
+  }
+
+  :gap(gap) = reading.ahead else return
+  leader = follower.leader else return
+  seen = leader.sighting
+  if seen.distance > gap.distance { return }
+  speed = leader.sure_speed(follower.settings, reading.time)
+  reserve = braking.release_reserve(reading.speed)
+  braking.less_room(
+    follower.settings,
+    seen.distance,
+    gap.distance,
+    speed,
+    max(seen.speed, 0.0),
+    reserve,
+  )
 }

@@ -116,6 +116,34 @@ pub proof fn weaker_goes_further(speed: F64, weaker: F64, stronger: F64) {
   }
 }
 
+// A leader that's nearer or slower leaves no more room, and nor does holding some back.
+pub proof fn less_room(
+  settings: Settings,
+  position: F64,
+  farthest: F64,
+  speed: F64,
+  fastest: F64,
+  reserve: F64,
+) {
+  require first_bad(settings) is none,
+    farthest.is_finite(),
+    not (position > farthest),
+    not (speed > fastest),
+    not (fastest < 0.0),
+    reserve >= 0.0
+
+  spec twice = 2.0 * leader_braking(settings)
+  spec most = farthest + fastest * fastest / twice - settings.standstill_gap / 2.0
+  claim not (room(settings, position, speed) > most)
+  claim not (room(settings, position, speed) - reserve > most)
+
+  rounding.larger_product(speed, fastest, speed.abs(), fastest)
+  prove not (speed * speed.abs() > fastest * fastest)
+  prove not (speed * speed.abs() / twice > fastest * fastest / twice)
+  prove not (position + speed * speed.abs() / twice > farthest + speed * speed.abs() / twice)
+  prove not (position + speed * speed.abs() / twice > farthest + fastest * fastest / twice)
+}
+
 expect deceleration(Settings {}, 1.5) == 6.5
 expect deceleration(Settings {}, -1.5) == 8.0
 expect deceleration(Settings {}, 99.0) == 0.8

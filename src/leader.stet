@@ -19,7 +19,7 @@ pub type Leader {
   // The follower's own position.
   travelled: F64 = 0.0,
   scatter: Scatter,
-  sighting: Sighting,
+  pub readonly sighting: Sighting,
   heard: Heard? = none,
   // The last gap's surprise if it was set aside as an outlier, and otherwise zero.
   outlier: F64 = 0.0,
@@ -27,10 +27,11 @@ pub type Leader {
   pub readonly silence: F64,
   pub ripple: Ripple = Ripple.new(),
 }
+  claim not (@sighting.speed_spread < 0.0)
 
 // What the last trusted gap showed. It isn't extrapolated, as the leader may have been braking
-// since.
-data Sighting { time: Duration, position: F64, speed: F64, speed_spread: F64 }
+// since. The distance is from where the follower is now.
+pub data Sighting { time: Duration, distance: F64, speed: F64, speed_spread: F64 }
 
 data Heard { sent_at: Duration, motion: Motion }
 
@@ -54,7 +55,11 @@ pub fn Leader.new(
   time: Duration,
   own: Motion,
 ) -> Leader {
+  require settings.cruise_speed > 0.0
+
   claim result.id == gap.leader and result.measured_at == time - gap.age
+  claim not (result.sighting.distance > gap.distance)
+    and identical(result.sighting.speed, own.speed)
 
   position = position_of(gap, own)
   speed_spread = max(settings.cruise_speed, own.speed) / 3.0
@@ -65,7 +70,7 @@ pub fn Leader.new(
     measured_at: time - gap.age,
     first_seen_at: time,
     scatter: Scatter.new(time - gap.age, position),
-    sighting: Sighting { time: time - gap.age, position, speed: own.speed, speed_spread },
+    sighting: Sighting { time: time - gap.age, distance: position, speed: own.speed, speed_spread },
     silence: gap.age.float_seconds(),
   }
 
@@ -97,8 +102,16 @@ pub fn Leader.announced_motion(self, settings: Settings, time: Duration) -> Moti
 }
 
 // How far the follower can go, if the leader has braked as hard as it can since it was last seen.
-// A message can take room away, but never add any.
 pub fn Leader.room(self, settings: Settings, time: Duration) -> F64 {
+  braking.room(settings, @sighting.distance, @sure_speed(settings, time))
+}
+
+// The speed that the room counts on the leader having had. A message can lower it, but never raise
+// it.
+pub fn Leader.sure_speed(self, settings: Settings, time: Duration) -> F64 {
+  claim result.is_nan() or is_cautious(self, settings, time, result)
+  claim if settings.hard_braking > 0.0 { not (result > max(@sighting.speed, 0.0)) }
+
   // A new leader's speed gets the benefit of the doubt, or each lane change would mean hard
   // braking.
   is_new = time - @first_seen_at <= settings.stale_after
@@ -112,7 +125,7 @@ pub fn Leader.room(self, settings: Settings, time: Duration) -> F64 {
   }
 
   if @announced_motion(settings, time) is some(announced) { speed = min(speed, announced.speed) }
-  braking.room(settings, @sighting.position - @travelled, speed)
+  speed
 }
 
 // The standard deviation of the gap sensor's error.
@@ -141,10 +154,18 @@ pub fn Leader.hear(edit self, received: Message?, time: Duration) {
 }
 
 // Accounts for the distance that the follower has moved.
-pub fn Leader.approach(edit self, distance: F64) { @travelled += distance }
+pub fn Leader.approach(edit self, distance: F64) {
+  @travelled += distance
+  @sighting.distance -= distance
+}
 
 pub fn Leader.measure(edit self, settings: Settings, gap: Gap, time: Duration, own: Motion) {
   claim @id == old @id and @measured_at == max(old @measured_at, time - gap.age)
+  claim if time - gap.age <= old @measured_at {
+    identical(@sighting, old @sighting)
+  } else {
+    not (@sighting.distance > gap.distance)
+  }
 
   // A gap that's repeated or out of order is no news.
   if time - gap.age <= @measured_at { return }
@@ -152,14 +173,15 @@ pub fn Leader.measure(edit self, settings: Settings, gap: Gap, time: Duration, o
   @measured_at = time - gap.age
   @predict(settings, interval.float_seconds())
 
-  position = @travelled + position_of(gap, own)
+  distance = position_of(gap, own)
+  position = @travelled + distance
   surprise = @filter.surprise(position)
   if @scatter.add(@measured_at, position) is some(error) { @filter.learn_noise(error) }
   if surprise.abs() > outlier_surprise {
     // One outlier is set aside. A second on the same side means that the estimate is wrong.
     if surprise * @outlier <= 0.0 {
       @outlier = surprise
-      @sighting.position = min(@sighting.position, position)  // A near one may be real.
+      @sighting.distance = min(@sighting.distance, distance)  // A near one may be real.
       return
     }
 
@@ -178,7 +200,7 @@ pub fn Leader.measure(edit self, settings: Settings, gap: Gap, time: Duration, o
   if @filter.mean[1] < 0.0 { @filter.mean[2] = max(@filter.mean[2], 0.0) }
   @sighting = Sighting {
     time: @measured_at,
-    position: min(@filter.mean[0] - 2.0 * @filter.spread(0), position),
+    distance: min(@filter.mean[0] - 2.0 * @filter.spread(0) - @travelled, distance),
     speed: @filter.mean[1],
     speed_spread: @filter.spread(1),
   }
@@ -220,4 +242,22 @@ fn Leader.measured_motion(self) -> Motion {
 // can't have reversed since, whatever noise says.
 fn position_of(gap: Gap, own: Motion) -> F64 {
   gap.distance - max(own.distance_in_last(gap.age.float_seconds()), 0.0)
+}
+
+// Whether the room may count on this speed. It's no more than the gaps showed, less what the leader
+// could have lost unnoticed, and no more than a believable message says. Reversing is ignored only
+// as far as noise could explain it.
+pub spec fn is_cautious(leader: Leader, settings: Settings, time: Duration, speed: F64) -> Bool {
+  seen = leader.sighting
+  hardest = max(settings.leader_braking, settings.hard_braking)
+  unnoticed = hardest * (4.0 * leader.noise() / hardest).sqrt()
+  is_settled = seen.time - leader.first_seen_at > 500ms
+  highest = if seen.speed >= 0.0 {
+    max(seen.speed - (unnoticed + if is_settled { 2.0 * seen.speed_spread } else { 0.0 }), 0.0)
+  } else {
+    min(seen.speed + (if is_settled { 2.0 } else { 5.0 }) * seen.speed_spread, 0.0)
+  }
+
+  not (speed > highest)
+    and if leader.announced_motion(settings, time) is some(announced) { speed <= announced.speed }
 }
