@@ -95,7 +95,7 @@ pub fn Follower.step(edit self, reading: Reading) -> Command fails BadReading {
   claim fails == not is_acceptable(reading, old @time)
   claim if fails { identical(self, old self) } else { identical(result, @command) }
   claim identical(@settings, old @settings)
-  claim if succeeds { @time == reading.time }
+  claim if succeeds { @time == reading.time and identical(@speed, reading.speed) }
 
   claim if succeeds { obeys_limits(@settings, result) }
   claim if succeeds {
@@ -122,6 +122,7 @@ pub fn Follower.step(edit self, reading: Reading) -> Command fails BadReading {
     result.time_gap >= old @command.time_gap and result.acceleration <= 0.0
   }
 
+  claim if succeeds { changes_gradually(old self, interval, result) }
   claim if succeeds { keeps_leaders_apart(old self, self, reading) }
 
   if reading.problem(@time) is some(problem) { fail problem }
@@ -226,6 +227,7 @@ fn Follower.decide(self, reading: Reading, elapsed: Duration) -> Command {
   claim result.is_stale == @is_stale(reading.time)
   claim if result.is_stale and @time is not none { result.time_gap >= @command.time_gap }
   claim if result.is_stale { result.acceleration <= 0.0 }
+  claim changes_gradually(self, elapsed, result)
 
   reaction = braking.reaction_time(@settings, elapsed, @response.cautious_lag)
   is_stale = @is_stale(reading.time)
@@ -454,6 +456,24 @@ spec fn keeps_track_of_time(before: Follower, after: Follower, reading: Reading)
       after.sensed_at() == reading.time - gap.age
     }
   }
+}
+
+// The acceleration keeps to the limit on jerk, except into or out of hard braking. Going stale cuts
+// the power at once, and then puts the brakes on as fast as comfort allows. After the first step,
+// the time gap widens by at most a tenth of the time that passes, and shrinks by a fiftieth.
+spec fn changes_gradually(before: Follower, interval: Duration, command: Command) -> Bool {
+  settings = before.settings
+  last = before.command
+  start = if command.is_stale { min(last.acceleration, 0.0) } else { last.acceleration }
+  change = settings.comfort_jerk * interval.float_seconds()
+  is_calm = command.mode != :braking_hard and last.acceleration >= -settings.comfort_braking
+  (if is_calm { start - change <= command.acceleration <= start + change })
+    and (if command.is_stale {
+      command.acceleration <= max(start - change, -settings.comfort_braking)
+    })
+    and if before.time is not none {
+      last.time_gap - interval / 50 <= command.time_gap <= last.time_gap + interval / 10
+    }
 }
 
 // A new leader's estimates come from this reading and the follower's own motion alone.

@@ -95,6 +95,14 @@ pub fn limit(settings: Settings, previous: F64, wanted: F64, elapsed: Duration) 
     result <= 0.0
   }
 
+  spec step = settings.comfort_jerk * elapsed.float_seconds()
+  claim if first_bad(settings) is none
+      and elapsed >= 0s
+      and not wanted.is_nan()
+      and -settings.comfort_braking <= previous <= settings.comfort_acceleration {
+    previous - step <= result <= previous + step
+  }
+
   low = -settings.comfort_braking
   high = settings.comfort_acceleration
   change = settings.comfort_jerk * elapsed.float_seconds()
