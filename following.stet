@@ -124,6 +124,7 @@ pub fn Follower.step(edit self, reading: Reading) -> Command fails BadReading {
 
   claim if succeeds { changes_gradually(old self, interval, result) }
   claim if succeeds { keeps_leaders_apart(old self, self, reading) }
+  claim if succeeds { hears_only_its_leader(old self, self, reading) }
 
   if reading.problem(@time) is some(problem) { fail problem }
   elapsed = if @time is some(last) { reading.time - last } else { @settings.period }
@@ -171,6 +172,7 @@ fn Follower.estimate_leader(edit self, reading: Reading, elapsed: Duration) {
   claim follows_the_gaps(old self, self, reading, elapsed)
   claim keeps_track_of_time(old self, self, reading)
   claim keeps_leaders_apart(old self, self, reading)
+  claim hears_only_its_leader(old self, self, reading)
 
   own = @measured_motion(reading)
   match reading.ahead {
@@ -194,6 +196,7 @@ fn Follower.measure_ripple(edit self, reading: Reading, elapsed: Duration) {
   claim identical(self, Follower { ..old self, leader: @leader })
   claim @leader?.id == (old @leader)?.id and @sensed_at() == (old self).sensed_at()
   claim identical(@leader?.sighting, (old @leader)?.sighting)
+  claim identical(@leader?.heard, (old @leader)?.heard)
 
   edit leader = @leader else return
   sample = Sample {
@@ -488,6 +491,23 @@ spec fn keeps_leaders_apart(before: Follower, after: Follower, reading: Reading)
         identical(leader, Leader.new(after.settings, gap, reading.message, reading.time, own))
       }
   }
+}
+
+// The message that's kept is the latest sound one from this leader, and never anyone else's.
+spec fn hears_only_its_leader(before: Follower, after: Follower, reading: Reading) -> Bool {
+  leader = after.leader else return true
+  kept = if before.leader is some(last) and last.id == leader.id { last.heard } else { none }
+  message = reading.message else return identical(leader.heard, kept)
+  sent_at = reading.time - message.age
+  is_sound = message.speed.abs() <= 1e6 and message.acceleration.abs() <= 1e6 and message.age >= 0s
+  if message.sender != leader.id or not is_sound or (kept is some(last) and sent_at < last.sent_at) {
+    return identical(leader.heard, kept)
+  }
+
+  leader.heard is some(heard)
+    and heard.sent_at == sent_at
+    and heard.motion.speed == message.speed
+    and heard.motion.acceleration == message.acceleration
 }
 
 spec fn is_acceptable(reading: Reading, last_time: Duration?) -> Bool {

@@ -20,7 +20,7 @@ pub type Leader {
   travelled: F64 = 0.0,
   scatter: Scatter,
   pub readonly sighting: Sighting,
-  heard: Heard? = none,
+  pub readonly heard: Heard? = none,
   // The last gap's surprise if it was set aside as an outlier, and otherwise zero.
   outlier: F64 = 0.0,
   // The greatest age that the gap has had lately, in seconds.
@@ -33,7 +33,7 @@ pub type Leader {
 // since. The distance is from where the follower is now.
 pub data Sighting { time: Duration, distance: F64, speed: F64, speed_spread: F64 }
 
-data Heard { sent_at: Duration, motion: Motion }
+pub data Heard { sent_at: Duration, motion: Motion }
 
 // How far a leader's acceleration drifts in a second, as a share of its hardest braking.
 const acceleration_drift = 0.125
@@ -161,6 +161,7 @@ pub fn Leader.approach(edit self, distance: F64) {
 
 pub fn Leader.measure(edit self, settings: Settings, gap: Gap, time: Duration, own: Motion) {
   claim @id == old @id and @measured_at == max(old @measured_at, time - gap.age)
+  claim identical(@heard, old @heard)
   claim if time - gap.age <= old @measured_at {
     identical(@sighting, old @sighting)
   } else {

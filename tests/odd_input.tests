@@ -76,6 +76,36 @@ test "no readings make an estimate NaN or infinite, or jerk it outside an emerge
   }
 }
 
+test "a stranger's messages never change anything" (steps: List<Step>) {
+  var told = Follower.new(), untold = Follower.new(), time = 0s
+  for step in steps {
+    time += step.wait.time
+    reading = reading_of(step, time)
+    command = told.step(reading)
+
+    // Every message here is from vehicle 1, which is a stranger unless it's the leader.
+    is_stranger = told.leader_estimate()?.id != 1
+    message = if is_stranger { none } else { reading.message }
+    expect untold.step(Reading { ..reading, message }) == command
+    expect untold.leader_estimate() == told.leader_estimate()
+  }
+}
+
+test "no series of messages adds room, or makes stale readings fresh" (steps: List<Step>) {
+  var told = Follower.new(), untold = Follower.new(), time = 0s, has_reserve = false
+  for step in steps {
+    // A late gap's place depends on the follower's acceleration, which messages do change.
+    if step.sight is :gap(_, _, some(_)) { continue }
+    time += step.wait.time
+    reading = reading_of(step, time)
+    command = told.step(reading)
+    usual = untold.step(Reading { ..reading, message: none })
+    expect command.is_stale == usual.is_stale
+    if not has_reserve { expect command.room <= usual.room }
+    has_reserve = usual.mode is :braking_hard
+  }
+}
+
 test "it picks up the same leader again after a blackout" {
   var line = pair(20.0, 35.0)
   _ = run(edit line, 30s)
