@@ -500,7 +500,9 @@ spec fn hears_only_its_leader(before: Follower, after: Follower, reading: Readin
   message = reading.message else return identical(leader.heard, kept)
   sent_at = reading.time - message.age
   is_sound = message.speed.abs() <= 1e6 and message.acceleration.abs() <= 1e6 and message.age >= 0s
-  if message.sender != leader.id or not is_sound or (kept is some(last) and sent_at < last.sent_at) {
+  if message.sender != leader.id
+      or not is_sound
+      or (kept is some(last) and sent_at < last.sent_at) {
     return identical(leader.heard, kept)
   }
 

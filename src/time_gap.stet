@@ -29,8 +29,9 @@ pub fn wanted(settings: Settings, conditions: Conditions) -> F64 {
   needed = conditions.reaction + 1.5 * usual_notice + braking.handicap(settings, conditions.speed)
   least = needed / (1.0 - 0.7 * settings.comfort_braking / settings.hard_braking)
 
-  // A low limit on jerk delays every response, and a follower that's closer than that makes waves.
-  ramp = settings.comfort_acceleration / settings.comfort_jerk
+  // A low limit on jerk delays every response beyond the reaction time, and a follower that's
+  // closer than that makes waves. Without the extra quarter, long lines of quick cars still did.
+  ramp = conditions.reaction + 1.25 * settings.comfort_acceleration / settings.comfort_jerk
 
   late_notice = max(0.0, braking.time_to_notice(settings, conditions.gap_noise) - usual_notice)
   speed_doubt = 3.0 * max(0.0, conditions.speed_noise - poor_noise * settings.speed_noise)

@@ -1,4 +1,5 @@
 import following { Settings }
+import random
 import ../demo/line { Line }
 import ../demo/vehicle { Vehicle }
 import ./helpers { command_of, ordinary_sensors, run }
@@ -57,10 +58,22 @@ test "followers that amplify a ripple widen their gaps until the wave dies" {
 }
 
 test "a low limit on jerk doesn't make waves" {
+  set_time_limit(120s)
   var line = line_of(10, Settings { min_time_gap: 1s, comfort_jerk: each(0.5, 1.0) })
+  line.rng = random.new(each(1, 2, 3, 4))
   size = each(0.0, 1.5)
   _ = ripple(edit line, 200s, size, 0.8)
   expect ripple(edit line, 600s, size, 0.8) < max(size, 1.0)
+}
+
+// The tail of such a line once slowed from 20 m/s to 2 m/s, each time that its margins had decayed.
+test "nor does a middling limit on jerk, in a long line with a short minimum time gap" {
+  set_time_limit(120s)
+  (comfort_jerk, lag) = each((1.25, 0.4), (2.0, 0.1))
+  var line =
+    line_of(30, Settings { min_time_gap: 100ms, comfort_jerk }, Vehicle { speed: 20.0, lag })
+  _ = ripple(edit line, 300s, 3.0, 0.4)
+  expect ripple(edit line, 1200s, 3.0, 0.4) < 3.0
 }
 
 test "a new leader clears the ripple's measurement, and the time gap shrinks back" {
