@@ -68,3 +68,5 @@ test adapt {
   2s, 1s, 1s, true   => 2s
   2s, 1s, 99s, false => 1s
 }
+
+expect allowed(Settings {}, F64.nan()) == 4s and allowed(Settings {}, 1e30) == 4s

@@ -15,6 +15,17 @@ test "on a clear road it settles at the cruise speed, within the comfort limits"
   expect car.speed.is_near(30.0, 0.01) and follower.lag().is_near(car.lag, 0.15)
 }
 
+test "a very sluggish vehicle doesn't overshoot the cruise speed" {
+  var car = Vehicle { lag: 3.0 }, follower = Follower.new(Settings { lag: 3s })
+  for tick in 0..1200 {
+    command = follower.step(Reading { time: tick * 100ms, speed: car.speed, ahead: :clear })
+    car.advance(command.acceleration, 100ms)
+    expect car.speed < 30.1
+  }
+
+  expect car.speed > 29.5
+}
+
 test "a bad setting is refused by name" {
   bad = each(0.0, -1.0, F64.nan(), F64.infinity())
   for (settings, name) in [

@@ -1,5 +1,7 @@
 import following { Ahead, Follower, Gap, LeaderEstimate, Reading }
 import random
+import ../demo/line { Sensors }
+import ./helpers { pair, run }
 
 // Steps a follower whose speed is 20 m/s, and returns what it makes of its leader.
 fn show(edit follower: Follower, tick: Int, ahead: Ahead) -> LeaderEstimate {
@@ -83,4 +85,22 @@ test "a bad gap is refused" {
   )
 
   expect follower.step(Reading { time: 10s, speed: 20.0, ahead: :gap(gap) }) fails :gap
+}
+
+test "a leader that brakes to a stop isn't thought to go on and reverse" {
+  var line = pair(20.0, 60.0)
+  line.sensors = Sensors {}
+  _ = run(edit line, 10s)
+  for _ in 0..100 {
+    line.advance(-8.0)
+    estimate = line.cars[0].follower.leader_estimate() else panic("there's a leader")
+    if estimate.speed < 0.0 { expect estimate.acceleration >= 0.0 }
+  }
+}
+
+test "it learns its lag from steps that are further apart than the settings say" {
+  var line = pair(20.0, 60.0, lag: 0.8)
+  line.period = 300ms
+  for acceleration in [1.0, -1.0, 1.0, -1.0] { _ = run(edit line, 9s, acceleration) }
+  expect line.cars[0].follower.lag().is_near(0.8, 0.15)
 }

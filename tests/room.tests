@@ -140,7 +140,7 @@ test "a leader that's seen once matches the follower's speed, less what noise co
 }
 
 test "a parked vehicle with no radio gets hard braking at its second gap" {
-  var follower = Follower.new()
+  var follower = Follower.new(Settings { cruise_speed: each(30.0, 1.0) })
   expect show(edit follower, 0, 20.0, 36.0).mode != :braking_hard
   expect show(edit follower, 1, 20.0, 34.0).mode == :braking_hard
 }
@@ -192,4 +192,45 @@ test "a late gap isn't lengthened by supposing that the follower has reversed si
 
   gap = Gap { leader: 1, distance: 3.0, age: 400ms }
   expect follower.step(Reading { time: 1s, speed: -0.1, ahead: :gap(gap) }).room <= 3.0 - 1.0
+}
+
+test "a first gap that's late allows for how far the follower has come since" {
+  var prompt = Follower.new(), late = Follower.new()
+  gap = Gap { leader: 1, distance: 50.0, age: 300ms }
+  room = late.step(Reading { time: 0s, speed: 20.0, ahead: :gap(gap) }).room
+  expect room.is_near(show(edit prompt, 0, 20.0, 50.0).room - 6.0, 1e-9)
+}
+
+test "a leader that goes stale after one gap is no longer taken to match the follower's speed" {
+  var follower = Follower.new()
+  first = show(edit follower, 0, 20.0, 100.0).room
+  expect show(edit follower, 5, 20.0, none).room.is_near(first - 10.0, 1e-9)
+  expect show(edit follower, 6, 20.0, none).room.is_near(100.0 - 12.0 - 1.0, 1e-9)
+}
+
+test "false echoes add no room, unless two in a row agree" {
+  var follower = following_for(50)
+  usual = show(edit follower, 50, 20.0, 40.0).room
+  for tick, distance in each([90.0, 40.0, 90.0, 40.0], [39.0, 90.0, 40.0, 40.0]) {
+    expect show(edit follower, 51 + tick, 20.0, distance).room < usual + 0.01
+    expect follower.leader_estimate() is some(it) and it.gap.is_near(40.0, 0.01)
+  }
+}
+
+// How far the room falls short of the true one on average, with gaps that are noisy by 0.5 m.
+fn caution_in_fog(settings: Settings) -> F64 {
+  var line = pair(25.0, 80.0, settings), total = 0.0
+  line.sensors.gap_noise = 0.5
+  _ = run(edit line, 50s)
+  for _ in 0..500 {
+    total += true_room(line)
+    line.advance(0.0)
+    total -= command_of(line).room
+  }
+
+  total / 500.0
+}
+
+test "the room is as cautious about noise that's been learned as about noise that was stated" {
+  expect caution_in_fog(Settings {}).is_near(caution_in_fog(Settings { gap_noise: 0.5 }), 1.0)
 }

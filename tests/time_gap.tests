@@ -31,6 +31,13 @@ test "the gap at rest grows with the gap's noise, once that's over a twelfth of 
   expect run(edit line, 120s).closest > at_rest and line.gap(0) < 1.15 * at_rest
 }
 
+test "it does so for noise that's been learned, too" {
+  var line = pair(10.0, 40.0)
+  line.sensors.gap_noise = 1.0
+  _ = run(edit line, 60s)
+  expect run(edit line, 30s, -0.5).closest > 5.0
+}
+
 test "a vehicle that proves sluggish gets a wider time gap" {
   var line = pair(10.0, 30.0, lag: 1.2)
   for acceleration in [1.0, -1.0, 1.0, -1.0, 0.0] { _ = run(edit line, 8s, acceleration) }

@@ -90,6 +90,36 @@ test "a new leader clears the ripple's measurement, and the time gap shrinks bac
   expect command_of(line).time_gap < widened - 300ms
 }
 
+fn ripple_gain(line: Line) -> F64? { line.cars[0].follower.leader_estimate()?.ripple_gain }
+
+test "no ripple is measured while the readings are stale, or once the leader has got away" {
+  var line = line_of(1, Settings { cruise_speed: 25.0 })
+  _ = ripple(edit line, 100s, 2.0, 0.4)
+  expect ripple_gain(line) is not none
+
+  if each(false, true) {
+    line.sensors.loss = 1.0
+    _ = run(edit line, 1s)
+  } else {
+    _ = run(edit line, 15s, 1.0)
+    expect command_of(line).mode == :cruising and ripple_gain(line) is not none
+    _ = run(edit line, 20s)
+  }
+
+  expect ripple_gain(line) is none
+}
+
+test "the ripple's gain is measured rightly from steps that are later than the settings say" {
+  gains = [100ms, 300ms].map(period => {
+    var line = line_of(1, Settings { period, min_time_gap: 2500ms, max_time_gap: 2500ms })
+    line.period = 300ms
+    _ = ripple(edit line, 200s, 2.0, 0.4)
+    ripple_gain(line) else panic("it's rippling")
+  })
+
+  expect gains[0].is_near(gains[1], 0.01)
+}
+
 test "an emergency stop at the head of a line causes no crash behind it" {
   var line = line_of(10, Settings {})
   line.sensors.has_radio = each(false, true)
