@@ -32,3 +32,31 @@ test "whatever its lag, a follower's speed is its leader's, smoothed over one ti
   smoothed = 1.0 / (1.0 + (1.5 * rate).powi(2)).sqrt()
   expect swing_behind(each(0.1, 0.5, 1.2), rate).is_near(smoothed, 0.01)
 }
+
+// The mode at 20 m/s behind a leader at that speed, when the wanted gap is 40 m.
+fn mode_at(gap: F64, last_mode: Mode) -> Mode {
+  steady = Motion { speed: 20.0, acceleration: 0.0 }
+  scene = Scene {
+    own: steady,
+    is_at_rest: false,
+    leader: steady,
+    is_leader_parked: false,
+    gap,
+    wanted_gap: 40.0,
+    time_gap: 1.9,
+    lag: 0.4,
+    drag: 0.0,
+    reaction: 0.5,
+  }
+
+  behind_leader(Settings {}, scene, last_mode).mode
+}
+
+test mode_at {
+  33.0, :following    => :reopening
+  36.0, :following    => :following
+  36.0, :reopening    => :reopening
+  36.0, :braking_hard => :reopening
+  39.0, :reopening    => :following
+  200.0, :following   => :cruising
+}

@@ -28,6 +28,11 @@ test "a steady speed teaches it nothing about the lag" {
   expect response.lag().is_near(0.4, 0.05) and response.cautious_lag > 0.55
 }
 
+test "what it has learned about the lag fades during a long steady spell" {
+  response = learn(Vehicle { speed: 20.0, lag: 0.1 }, pulses + List.filled(1000, 0.0), 0.05)
+  expect response.lag().is_near(0.4, 0.05)
+}
+
 test "holding the brakes at rest isn't mistaken for a lag or a slope" {
   response = learn(Vehicle { lag: 0.4 }, List.filled(100, -2.0), 0.05)
   expect response.lag().is_near(0.4, 0.05) and response.drag().abs() < 0.05

@@ -118,6 +118,12 @@ test "a cart on a rise stays where it is if its gap sensor never reports" (seed:
   expect vehicle_of(line).position == 0.0
 }
 
+test "a follower that has arrived on a rise holds its brakes, and doesn't lean on the slope" {
+  var line = standing(car, 0.9, 50.0, none)
+  _ = run(edit line, 60s)
+  expect vehicle_of(line).speed == 0.0 and command_of(line).acceleration < 0.0
+}
+
 // The tests below draw the drag, as a percentage of the comfortable acceleration.
 type Percent = Int where 0 <= it <= 60
 type Multiple = Int where 1 <= it <= 10
