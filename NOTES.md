@@ -34,6 +34,11 @@ None.
 - The time gap widens by at most 0.1 s each second, and shrinks by at most 0.02 s. When a whole line
   widens at once, as in fog, its tail slows markedly while the line stretches.
 - The time gap also widens for a long period, a low limit on jerk, or a leader with better brakes.
+  It doesn't widen downhill, where hard braking starts sooner instead.
+- The stopping distance takes an estimated downhill slope off `hard_braking`, down to a tenth of it.
+  The command is still `hard_braking`.
+- A new leader's speed isn't doubted for how few its gaps are, until they span half a second or
+  `stale_after` has passed. Noise in its second gap can set off brief hard braking.
 - A new leader clears the measured gap noise, dropouts and ripple margin too. The time gap then
   shrinks at its usual rate. What's known about the follower's own lag is kept.
 - If the gap sensor is much noisier than `gap_noise` says, a new leader can set off brief hard braking
@@ -54,7 +59,8 @@ None.
 - Ripples aren't measured until 8 s after a first start behind a leader. Later stops and starts
   count.
 - A gap that's repeated or out of order is ignored. One wild gap is left out of the leader's speed,
-  but a near one counts at once toward hard braking.
+  but a near one counts at once toward hard braking. A second on the same side is believed, and the
+  room then allows for the leader having braked since the last trusted gap.
 - A message that says the leader is slower than it looks is believed, so a false one can cause hard
   braking. A message never adds room.
 - Vehicles only go forward. A slightly negative speed or gap is accepted, as noise. A leader that

@@ -82,27 +82,65 @@ lag. With the defaults it's about 1.8 s until some change of speed has revealed 
 1.5 s. A step takes about 2 µs.
 
 ## What's proved
-These hold for any accepted settings and any series of readings:
+These hold for any accepted settings and any series of readings. They're about the follower's
+estimates, and whether those match the real world is only tested.
+
+**Braking**
 - It commands full braking whenever the stopping distance that it reports exceeds the room that it
   reports. The only other time is if either is NaN, which no test has produced.
 - At all other times, the acceleration is within `comfort_braking` and `comfort_acceleration`, and
-  speed² / (2 × `hard_braking`) fits in the reported room.
-- The time gap that it aims for is always between its minimum and its maximum.
+  there's room to go on at the measured speed for the reaction time, and then stop at
+  `hard_braking`. The reaction time is the period, or the last step's length if that was longer,
+  plus the lag that it plans for.
+- At those times, the stopping distance is within 1 mm of what the laws of motion give. That allows
+  for the command or a drive that's still pushing harder, the estimated slope, and the loss of any
+  drag that's in doubt. This is proved for speeds from 0 to 1,000 m/s, pushes up to 100 m/s²,
+  reaction times up to 100 s, and braking of at least 0.01 m/s² after the slope's share.
+
+**Room**
+- The room ends where the leader would stop from where it was last placed, less half of
+  `standstill_gap`, and less 0.25 s of travel if the last step braked hard. With no leader, it's
+  infinite.
+- A new gap never places the leader further off than was measured. Without one, the leader stays
+  where it was, and the follower's own travel is taken off.
+- The room counts on no more speed than the gaps showed, less what braking could have hidden in the
+  noise. At first sight, the speed that they show is the follower's own. A leader that reverses
+  faster than noise explains takes room away, and so does a slower speed in a message that's
+  believed. Which messages are believed is only tested, and so is that the room isn't too small.
+
+**Smoothness and staleness**
+- The time gap that it aims for is always between its minimum and its maximum. After the first step,
+  it widens by at most 0.1 s each second, and shrinks by at most 0.02 s.
+- The acceleration keeps to `comfort_jerk`, except into or out of hard braking, and when going stale
+  cuts the power.
 - Readings are stale exactly when the gap sensor's latest report is older than `stale_after`, or
-  there has been none. The time gap doesn't shrink then, and the acceleration is never positive.
+  there has been none. The time gap doesn't shrink then, the acceleration is never positive, and the
+  brakes come on as fast as comfort allows.
+
+**Leaders and readings**
 - After a gap with a new identifier, what's estimated about the leader comes only from that reading,
   the settings and the follower's own motion.
+- A message never changes who the leader is. The one that's kept is the leader's latest that isn't
+  garbled. That the others have no effect at all is only tested.
 - `step` fails only for the bad readings above, and then changes nothing. It never panics or
   allocates.
 
 ## What's only tested
-That the room, the stopping distance and the other estimates match the real world is tested in
-simulation, and so are the limit on jerk, the choice among the other three modes, the use of messages
-and the widening of the gap. So is all that depends on them:
+The estimates of the leader's motion, the noise, the lag and the drag are tested in simulation, and
+so are the choice among the other three modes and how wide a time gap it wants. So is all that
+depends on them:
+- While a leader brakes, the room is compared with the true one at each step, with gaps that are
+  lost or late. A car's is at most 0.2 m too long with exact sensors, and under 2 m with ordinary
+  noise. With gaps that are seconds apart it can be a few metres too long.
+- The stopping distance covers the true one down a slope, after a late step, when the power is cut,
+  and when drag lets go. That's with exact sensors, and a lag that's as the settings say.
 - It stops short of a leader that brakes as hard as the settings allow, with gaps up to five times
-  as noisy as stated, a lag of 0.9 s against a guess of 0.4 s, or a sensor that fails just then.
-- Ripples shrink along a line of ten cars. Twenty that overreact make a stop-and-go wave at a fixed
-  time gap, and damp it within minutes when they may adapt.
+  as noisy as stated, a lag of 0.9 s against a guess of 0.4 s, a sensor that fails just then, or a
+  steady downhill slope as strong as `comfort_acceleration`. A new slope takes seconds to estimate,
+  so leave `min_time_gap` some margin if the road has sharp crests.
+- Ripples shrink along a line of ten cars, and along one of thirty with a low limit on jerk. Twenty
+  that overreact make a stop-and-go wave at a fixed time gap, and damp it within minutes when they
+  may adapt.
 - From rest, it moves off and keeps up against any steady drag up to 60% of `comfort_acceleration`,
   without braking hard or taking the drag for lag. The slower the cruise speed, the longer it takes
   to find the drag: up to 6 s after its brakes let go, for a car that's to cruise at 0.25 m/s.

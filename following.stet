@@ -518,6 +518,7 @@ spec fn is_acceptable(reading: Reading, last_time: Duration?) -> Bool {
     and (if reading.ahead is :gap(gap) { gap.distance.abs() <= 1e6 and gap.age >= 0s })
 }
 
+// The step from a leader that's placed no further off than the gap, to `respects_the_gap`.
 proof fn gap_caps_the_room(follower: Follower, reading: Reading) {
   require is_acceptable(reading, none)
 

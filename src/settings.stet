@@ -13,7 +13,7 @@ pub data Settings {
   comfort_braking: F64 = 3.0,
   // How fast the acceleration may change, in m/s³.
   comfort_jerk: F64 = 4.0,
-  // The braking that this vehicle can always deliver.
+  // The braking that this vehicle can always deliver on the level.
   hard_braking: F64 = 8.0,
   // The hardest that any leader can brake. It's taken to be at least hard_braking.
   leader_braking: F64 = 8.0,
