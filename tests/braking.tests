@@ -42,6 +42,12 @@ test "it does so whatever the noise" (speed: Speed, lag: Tenths, has_radio: Bool
   expect closest_in_emergency(each(all_settings), sensors, speed, lag, seed) > 0.5
 }
 
+test "it allows for a leader with its own brakes, even if `leader_braking` says less" {
+  var line = pair(28.0, 52.0, Settings { leader_braking: 0.5 })
+  _ = run(edit line, 60s)
+  expect run(edit line, 20s, -8.0).closest > 0.5
+}
+
 test "hard braking doesn't stutter" {
   var line = pair(29.0, 46.0)
   _ = run(edit line, 60s)
