@@ -76,6 +76,18 @@ test "no readings make an estimate NaN or infinite, or jerk it outside an emerge
   }
 }
 
+test "any `leader_braking` below `hard_braking` acts just as `hard_braking` would" (
+  steps: List<Step>,
+) {
+  var low = Follower.new(Settings { leader_braking: each(1e-6, 0.5, 7.9) })
+  var usual = Follower.new(), time = 0s
+  for step in steps {
+    time += step.wait.time
+    expect low.step(reading_of(step, time)) == usual.step(reading_of(step, time))
+    expect low.leader_estimate() == usual.leader_estimate()
+  }
+}
+
 test "a stranger's messages never change anything" (steps: List<Step>) {
   var told = Follower.new(), untold = Follower.new(), time = 0s
   for step in steps {
