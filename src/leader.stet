@@ -63,7 +63,7 @@ pub fn Leader.new(
 
   position = position_of(gap, own)
   speed_spread = max(settings.cruise_speed, own.speed) / 3.0
-  spreads = [settings.gap_noise, speed_spread, settings.leader_braking / 4.0]
+  spreads = [settings.gap_noise, speed_spread, braking.leader_braking(settings) / 4.0]
   var leader = Leader {
     id: gap.leader,
     filter: Filter<3>.new([position, own.speed, 0.0], spreads, settings.gap_noise),
@@ -189,8 +189,8 @@ pub fn Leader.measure(edit self, settings: Settings, gap: Gap, time: Duration, o
     // The gap may have jumped, or the leader may have been braking ever since the last trusted one.
     unseen = (@measured_at - @sighting.time).float_seconds()
     @filter.disturb([3.0 * (position - @filter.mean[0]), 0.0, 0.0])
-    @filter.disturb([0.0, settings.leader_braking * unseen, 0.0])
-    @filter.disturb([0.0, 0.0, settings.leader_braking / 2.0])
+    @filter.disturb([0.0, braking.leader_braking(settings) * unseen, 0.0])
+    @filter.disturb([0.0, 0.0, braking.leader_braking(settings) / 2.0])
   }
 
   @outlier = 0.0
@@ -222,7 +222,7 @@ fn Leader.predict(edit self, settings: Settings, seconds: F64) {
     [[1.0, seconds, seconds * seconds / 2.0], [0.0, 1.0, seconds], [0.0, 0.0, 1.0]],
   )
 
-  drift = acceleration_drift * settings.leader_braking * seconds.sqrt()
+  drift = acceleration_drift * braking.leader_braking(settings) * seconds.sqrt()
   @filter.disturb([drift * seconds * seconds / 6.0, drift * seconds / 2.0, drift])
 }
 
