@@ -61,6 +61,25 @@ test "it stops in time even if the sensor fails as the leader brakes" {
   expect run(edit line, 20s, -8.0).closest > 0.5 and line.cars[0].vehicle.speed == 0.0
 }
 
+test "it stops in time even if fog comes down as the leader brakes" {
+  var line = pair(28.0, 52.4)
+  (seed, warning) = each((445, 500ms), (1120, 0s), (1398, 800ms))
+  line.rng = random.new(seed)
+  for acceleration in [0.0, -1.0, 0.5, 0.5, 0.0, 0.0] { _ = run(edit line, 10s, acceleration) }
+  line.sensors.gap_noise = 0.5
+  _ = run(edit line, warning)
+  expect run(edit line, 20s, -8.0).closest > 0.5
+}
+
+test "it stops for a parked vehicle that its sensor can't tell from the last leader" {
+  (speed, gap) = each((25.0, 60.0), (30.0, 85.0))
+  var line = pair(speed, 2.0 + 1.8 * speed)
+  _ = run(edit line, 60s)
+  line.head.speed = 0.0
+  line.head.position = line.cars[0].vehicle.position + gap
+  expect run(edit line, 20s).closest > 0.5
+}
+
 test "it stops for a parked vehicle that's suddenly revealed" {
   var line = pair(25.0, 300.0, Settings { cruise_speed: 25.0 })
   _ = run(edit line, 10s)
