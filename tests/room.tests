@@ -46,6 +46,7 @@ fn excess_while_braking(edit line: Line, braking: F64, lost: u32, late: Size = 0
 
 type Percent = Int where 10 <= it <= 95
 type Steps = Int where 0 <= it <= 3
+type Share = Int where 0 <= it <= 100
 
 const all_settings = [
   Settings {},
@@ -80,6 +81,26 @@ test "a close follower stops in time when gaps are lost as the leader brakes" {
   line.sensors = Sensors { ..ordinary_sensors, loss: 0.3 }
   _ = run(edit line, 40s)
   expect run(edit line, 15s, -8.0).closest > 0.5
+}
+
+test "half a second after any vehicle takes the leader's place, the room isn't overstated" (
+  pace: Percent,
+  new_pace: Share,
+  new_place: Share,
+) {
+  settings = each(all_settings[..] + [Settings { period: 20ms }])
+  var line = settled(settings, settings.cruise_speed * F64(pace) / 100.0)
+
+  // It may have the same identifier, and is from half as far ahead to twice as far.
+  line.head_id = each(line.head_id, 99)
+  line.head.speed = settings.cruise_speed * F64(new_pace) / 100.0
+  line.head.position += line.gap(0) * (0.015 * F64(new_place) - 0.5)
+  _ = run(edit line, 500ms)
+  for _ in 0..2s / line.period {
+    room = true_room(line)
+    line.advance(0.0)
+    expect command_of(line).room <= room + 0.1 * settings.standstill_gap
+  }
 }
 
 test "a long `stale_after` doesn't prolong a new leader's benefit of the doubt" {
