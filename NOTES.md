@@ -60,7 +60,8 @@ None.
   count.
 - A gap that's repeated or out of order is ignored. One wild gap is left out of the leader's speed,
   but a near one counts at once toward hard braking. A second on the same side is believed, and the
-  room then allows for the leader having braked since the last trusted gap.
+  room then allows for the leader having braked since the last trusted gap, or being another vehicle
+  that's as slow as the two gaps show.
 - A message that says the leader is slower than it looks is believed, so a false one can cause hard
   braking. A message never adds room.
 - Vehicles only go forward. A slightly negative speed or gap is accepted, as noise. A leader that

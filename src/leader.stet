@@ -21,8 +21,9 @@ pub type Leader {
   scatter: Scatter,
   pub readonly sighting: Sighting,
   pub readonly heard: Heard? = none,
-  // The last gap's surprise if it was set aside as an outlier, and otherwise zero.
+  // How far the last gap was beyond what was expected if it was set aside, and otherwise zero.
   outlier: F64 = 0.0,
+  last_jump: Jump? = none,
   // The greatest age that the gap has had lately, in seconds.
   pub readonly silence: F64,
   pub ripple: Ripple = Ripple.new(),
@@ -32,6 +33,9 @@ pub type Leader {
 // What the last trusted gap showed. It isn't extrapolated, as the leader may have been braking
 // since. The distance is from where the follower is now.
 pub data Sighting { time: Duration, distance: F64, speed: F64, speed_spread: F64 }
+
+// A second outlier, and how far it was beyond what was expected.
+data Jump { time: Duration, miss: F64 }
 
 pub data Heard { sent_at: Duration, motion: Motion }
 
@@ -180,17 +184,14 @@ pub fn Leader.measure(edit self, settings: Settings, gap: Gap, time: Duration, o
   if @scatter.add(@measured_at, position) is some(error) { @filter.learn_noise(error) }
   if surprise.abs() > outlier_surprise {
     // One outlier is set aside. A second on the same side means that the estimate is wrong.
-    if surprise * @outlier <= 0.0 {
-      @outlier = surprise
+    miss = position - @filter.mean[0]
+    if miss * @outlier <= 0.0 {
+      @outlier = miss
       @sighting.distance = min(@sighting.distance, distance)  // A near one may be real.
       return
     }
 
-    // The gap may have jumped, or the leader may have been braking ever since the last trusted one.
-    unseen = (@measured_at - @sighting.time).float_seconds()
-    @filter.disturb([3.0 * (position - @filter.mean[0]), 0.0, 0.0])
-    @filter.disturb([0.0, braking.leader_braking(settings) * unseen, 0.0])
-    @filter.disturb([0.0, 0.0, braking.leader_braking(settings) / 2.0])
+    @allow_for_jump(settings, miss, interval)
   }
 
   @outlier = 0.0
@@ -212,6 +213,28 @@ pub fn Leader.note_silence(edit self, settings: Settings, time: Duration, elapse
   // No time gap could allow for a longer silence, so remembering one would only delay recovery.
   age = min(time - @measured_at, settings.max_time_gap).float_seconds()
   @silence = max(age, @silence * (-elapsed.float_seconds() / silence_memory).exp())
+}
+
+// Doubts the estimate, once a second outlier has missed it on the same side as the first.
+fn Leader.allow_for_jump(edit self, settings: Settings, miss: F64, interval: Duration) {
+  // The gap may have jumped, or the leader may have been braking ever since the last trusted one.
+  // Quick gaps need some doubt about the speed too, or its error is taken for acceleration.
+  hardest = braking.leader_braking(settings)
+  unseen = (@measured_at - @sighting.time).float_seconds()
+  @filter.disturb([3.0 * miss, 0.0, 0.0])
+  @filter.disturb([0.0, max(hardest * unseen, @hidden_speed(settings) / 2.0), 0.0])
+  @filter.disturb([0.0, 0.0, hardest / 2.0])
+
+  // If the second outlier fell back from the first, it may be another vehicle that's far slower.
+  fallen_back = max(@outlier - miss - outlier_surprise * @noise(), 0.0)
+  @filter.disturb([0.0, fallen_back / interval.float_seconds(), 0.0])
+
+  // Where noise hides that, a wrong speed still shows as one jump after another, the same way.
+  if @last_jump is some(last) and miss * last.miss > 0.0 {
+    @filter.disturb([0.0, miss / (@measured_at - last.time).float_seconds(), 0.0])
+  }
+
+  @last_jump = Jump { time: @measured_at, miss }
 }
 
 fn Leader.predict(edit self, settings: Settings, seconds: F64) {
