@@ -83,6 +83,24 @@ test "a close follower stops in time when gaps are lost as the leader brakes" {
   expect run(edit line, 15s, -8.0).closest > 0.5
 }
 
+// Runs one period, in which the sensor may have nothing new. Returns how far the room is
+// overstated.
+fn excess_in_step(edit line: Line, has_gap: Bool, head_acceleration: F64) -> F64 {
+  room = true_room(line)
+  line.sensors.loss = if has_gap { 0.0 } else { 1.0 }
+  line.advance(head_acceleration)
+  command_of(line).room - room
+}
+
+test "it stops in time with a gap only every three seconds" {
+  var line = settled(Settings { stale_after: 3400ms }, each(15.0, 28.0))
+  brakes_at = 1200 + each(0..30)
+  for tick in 0..1500 {
+    _ = excess_in_step(edit line, tick % 30 == 0, if tick >= brakes_at { -8.0 } else { 0.0 })
+    expect line.gap(0) > 0.5
+  }
+}
+
 test "half a second after any vehicle takes the leader's place, the room isn't overstated" (
   pace: Percent,
   new_pace: Share,
