@@ -46,6 +46,7 @@ fn excess_while_braking(edit line: Line, braking: F64, lost: u32, late: Size = 0
 
 type Percent = Int where 10 <= it <= 95
 type Steps = Int where 0 <= it <= 3
+type Tenths = Int where 1 <= it <= 100
 type Share = Int where 0 <= it <= 100
 
 const all_settings = [
@@ -98,6 +99,23 @@ test "it stops in time with a gap only every three seconds" {
   for tick in 0..1500 {
     _ = excess_in_step(edit line, tick % 30 == 0, if tick >= brakes_at { -8.0 } else { 0.0 })
     expect line.gap(0) > 0.5
+  }
+}
+
+test "the room isn't overstated however far apart the gaps are, whatever the leader does between" (
+  pace: Percent,
+  interval: Tenths,
+  brakes_after: Share,
+) {
+  settings = each(all_settings)
+  var line = settled(settings, settings.cruise_speed * F64(pace) / 100.0)
+  steps = interval * 100ms / line.period
+  before = settings.comfort_acceleration * each(-1.0, 0.0, 1.0)
+  recovers = each(false, true)
+  for tick in 1..=3 * steps {
+    acceleration = if tick <= steps * brakes_after / 50 { before } else { -settings.leader_braking }
+    has_gap = tick % steps == 0 or (recovers and tick > 2 * steps)
+    expect excess_in_step(edit line, has_gap, acceleration) <= 0.1 * settings.standstill_gap
   }
 }
 
