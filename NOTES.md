@@ -62,6 +62,8 @@ None.
   but a near one counts at once toward hard braking. A second on the same side is believed, and the
   room then allows for the leader having braked since the last trusted gap, or being another vehicle
   that's as slow as the two gaps show.
+- The room allows for the leader having braked between its last two gaps. So with gaps that are
+  seconds apart, a `max_time_gap` that's too short means hard braking even behind a steady leader.
 - A message that says the leader is slower than it looks is believed, so a false one can cause hard
   braking. A message never adds room.
 - Vehicles only go forward. A slightly negative speed or gap is accepted, as noise. A leader that

@@ -182,7 +182,8 @@ pub fn Leader.measure(edit self, settings: Settings, gap: Gap, time: Duration, o
   position = @travelled + distance
   surprise = @filter.surprise(position)
   if @scatter.add(@measured_at, position) is some(error) { @filter.learn_noise(error) }
-  if surprise.abs() > outlier_surprise {
+  is_outlier = surprise.abs() > outlier_surprise
+  if is_outlier {
     // One outlier is set aside. A second on the same side means that the estimate is wrong.
     miss = position - @filter.mean[0]
     if miss * @outlier <= 0.0 {
@@ -197,6 +198,7 @@ pub fn Leader.measure(edit self, settings: Settings, gap: Gap, time: Duration, o
   @outlier = 0.0
   @is_seen_once = false
   @filter.observe(position)
+  if not is_outlier { @allow_for_unseen_braking(settings, distance) }
 
   // Braking ends at rest. Otherwise the estimate would overshoot, and have the leader reversing.
   if @filter.mean[1] < 0.0 { @filter.mean[2] = max(@filter.mean[2], 0.0) }
@@ -213,6 +215,25 @@ pub fn Leader.note_silence(edit self, settings: Settings, time: Duration, elapse
   // No time gap could allow for a longer silence, so remembering one would only delay recovery.
   age = min(time - @measured_at, settings.max_time_gap).float_seconds()
   @silence = max(age, @silence * (-elapsed.float_seconds() / silence_memory).exp())
+}
+
+// Two gaps show only the average speed between them, and the filter expects a gentle driver. So
+// this doubts its speed enough to cover a leader that has braked hard since the last trusted gap.
+fn Leader.allow_for_unseen_braking(edit self, settings: Settings, distance: F64) {
+  unseen = (@measured_at - @sighting.time).float_seconds()
+  lost = braking.leader_braking(settings) * unseen / 2.0
+
+  // The average between quick gaps is mostly noise, and the room already allows for their loss.
+  if lost < 0.75 * @hidden_speed(settings) { return }
+
+  // The last sighting was placed short by twice the noise, and the new gap may be as much too long.
+  moved = distance - @sighting.distance - 4.0 * @noise()
+  slowest = max(moved / unseen - lost, 0.0)
+  wanted = (@filter.mean[1] - @hidden_speed(settings) - slowest) / 2.0
+  spread = @filter.spread(1)
+  if wanted > spread {
+    @filter.disturb([0.0, (wanted * wanted - spread * spread).sqrt(), 0.0])
+  }
 }
 
 // Doubts the estimate, once a second outlier has missed it on the same side as the first.
