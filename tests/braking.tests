@@ -138,6 +138,14 @@ test "it allows for a lag that it hasn't had a chance to learn" {
   expect run(edit line, 30s, -8.0).closest > 0.5
 }
 
+test "it still allows for a long lag that it learned an hour ago" {
+  var line = pair(25.0, 47.0, lag: 1.5)
+  line.sensors = Sensors {}
+  for acceleration in [0.0, 0.5, -1.0, 1.0, -1.0, 0.7] { _ = run(edit line, 8s, acceleration) }
+  _ = run(edit line, 1h)
+  expect run(edit line, 20s, -8.0).closest > 0.5
+}
+
 // This once crept up on the stopped leader, because it took the noise for the leader's motion.
 test "it keeps clear with one noisy reading a second" {
   var line = pair(3.0, 8.0, Settings { period: 1s }, each(0.0, 0.4))
