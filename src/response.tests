@@ -2,12 +2,17 @@ import random
 import ../demo/vehicle { Vehicle }
 
 // Applies each command for three seconds, and returns what was learned.
-fn learn(start: Vehicle, commands: [F64], noise: F64) -> Response {
-  var car = copy start, response = Response.new(Settings {}, car.speed), rng = random.new(1)
+fn learn(
+  start: Vehicle,
+  commands: [F64],
+  noise: F64,
+  settings: Settings = Settings {},
+) -> Response {
+  var car = copy start, response = Response.new(settings, car.speed), rng = random.new(1)
   for command in commands {
     for _ in 0..30 {
       car.advance(command, 100ms)
-      response.update(Settings {}, command, 0.1, car.speed + noise * rng.normal())
+      response.update(settings, command, 0.1, car.speed + noise * rng.normal())
     }
   }
 
@@ -31,6 +36,13 @@ test "a steady speed teaches it nothing about the lag" {
 test "what it has learned about the lag fades during a long steady spell" {
   response = learn(Vehicle { speed: 20.0, lag: 0.1 }, pulses + List.filled(1000, 0.0), 0.05)
   expect response.lag().is_near(0.4, 0.05)
+}
+
+test "however long the steady spell, it plans for no less than a lag that it has learned" {
+  settings = Settings { lag: each(0s, 100ms, 400ms, 2s) }
+  car = Vehicle { speed: 40.0, lag: each(0.1, 0.4, 0.8, 1.5, 2.5) }
+  steady = List.filled(each(0, 300, 1200), 0.0)
+  expect learn(car, pulses + steady, each(0.0, 0.05), settings).cautious_lag >= car.lag
 }
 
 test "holding the brakes at rest isn't mistaken for a lag or a slope" {
