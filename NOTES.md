@@ -43,8 +43,8 @@ None.
   shrinks at its usual rate. What's known about the follower's own lag is kept.
 - If the gap sensor is much noisier than `gap_noise` says, a new leader can set off brief hard braking
   until the noise has been learned.
-- What's known about the lag fades if the speed stays steady for many minutes, so the time gap
-  drifts back to its first value.
+- If the lag proved short, that fades while the speed stays steady for many minutes, so the time gap
+  drifts back up to its first value. A lag that proved long is kept until new evidence replaces it.
 - The ripple margin decays over minutes once the leader is calm, and far more slowly while it ripples.
 - The gap at rest grows beyond `standstill_gap` if the gap's noise is more than a twelfth of it.
 - A waiting follower moves off only once the gap has opened by a tenth.

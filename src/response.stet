@@ -15,6 +15,8 @@ pub type Response {
   last_surprise: F64 = 0.0,
   // The lag to plan for, in seconds.
   pub readonly cautious_lag: F64 = 0.0,
+  // What that was before anything had been learned.
+  first_cautious_lag: F64 = 0.0,
   // Whether the speed was last estimated or measured to be too small to tell from noise. The
   // estimate alone won't do, as it runs ahead of a vehicle that unknown drag is holding.
   pub readonly may_be_standing: Bool,
@@ -84,6 +86,7 @@ pub fn Response.new(settings: Settings, speed: F64) -> Response {
   var response = Response { models, filter, may_be_standing }
   response.weigh(settings)
   response.cautious_lag = response.longest_likely_lag()
+  response.first_cautious_lag = response.cautious_lag
   response
 }
 
@@ -152,8 +155,12 @@ pub fn Response.update(edit self, settings: Settings, command: F64, seconds: F64
   usual_command = @models[model_count - 1].drive
   is_telling = @is_under_way(settings) and (command - usual_command).abs() > least_change * @noise()
 
+  // Forgetting leads back to the guess. Without new evidence, that's safe only if it's more
+  // cautious.
+  may_forget = is_telling or @cautious_lag < @first_cautious_lag
+  fading = if may_forget { (-seconds / memory).exp() } else { 1.0 }
+
   [speed_gain, drag_gain] = @filter.gains()
-  fading = (-seconds / memory).exp()
   for edit model in @models {
     miss = speed - model.speed
     model.speed += speed_gain * miss
