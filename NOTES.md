@@ -1,7 +1,25 @@
 # Notes
 
 ## Open questions about the spec
-None.
+1. Should a late gap from the last leader be ignored? The spec says that a new identifier *always*
+   clears the estimates, so one that arrives out of order does too. The room can then be about 15 m
+   too long for a step. Ignoring it would delay a real new leader that a slower sensor saw.
+2. Should an identifier that keeps changing end rule 12's benefit of the doubt? If it changes at
+   every gap, a car hits a parked vehicle. The cure would carry something from one leader to the
+   next, against the spec and rule 5.
+3. Should a new leader's first gaps count for less when they come quickly? After an 8 m cut-in at
+   25 m/s, their noise sets off up to 0.2 s of hard braking in 1 run of 200 at 10 gaps a second, a
+   third of runs at 50, and half at 100. Doubting them would delay braking for a parked vehicle.
+4. Does rule 7 apply at a crawl? Behind a leader at a steady 0.4 m/s, the twentieth car goes between
+   0 and 1.2 m/s, as such a leader can't be told from a parked one. Following it smoothly would let
+   noise creep a waiting follower forward.
+5. Is swinging behind a steady leader "amplifying ripples"? Only a leader's ripple starts the
+   measurement, so a car that delivers three times its command swings between 13 and 24 m/s with
+   little widening. Counting its own swings would also count its changes of time gap.
+6. Should rule 6 hold over a sharp crest? At 28 m/s, with the leader braking as the slope changes, a
+   default car hit it in 3 runs of 100 from level to 15% down, and in 41 from 9% up. It never did
+   with a change of 10%, or a `min_time_gap` of 2.5 s. A setting for the steepest slope would cover
+   it, at the cost of wider gaps everywhere.
 
 ## Rules that must always hold
 1. Whenever my predicted stopping distance exceeds the room available, I brake hard, whatever the
@@ -58,14 +76,16 @@ None.
 - A follower that comes free close behind its leader lurches, and may brake hard.
 - Ripples aren't measured until 8 s after a first start behind a leader. Later stops and starts
   count.
-- A gap that's repeated or out of order is ignored. One wild gap is left out of the leader's speed,
-  but a near one counts at once toward hard braking. A second on the same side is believed, and the
-  room then allows for the leader having braked since the last trusted gap, or being another vehicle
-  that's as slow as the two gaps show.
+- The same leader's gap is ignored if it's repeated or out of order. One wild gap is left out of the
+  leader's speed, but a near one counts at once toward hard braking. A second on the same side is
+  believed, and the room then allows for the leader having braked since the last trusted gap, or
+  being another vehicle that's as slow as the two gaps show.
+- A wild reading of the follower's own speed isn't set aside, and can set off brief hard braking.
 - The room allows for the leader having braked between its last two gaps. So with gaps that are
   seconds apart, a `max_time_gap` that's too short means hard braking even behind a steady leader.
 - A message that says the leader is slower than it looks is believed, so a false one can cause hard
-  braking. A message never adds room.
+  braking. If the radio then fails, it's believed until it's older than `stale_after`. A message
+  never adds room.
 - Vehicles only go forward. A slightly negative speed or gap is accepted, as noise. A leader that
   seems to reverse takes room away only beyond what noise explains, which is more for a new leader.
 - A setting that's a plain number has to be from 0.000001 to 1,000,000, and `lag` at most 5 s.

@@ -41,7 +41,8 @@ demo/main.stet takes eight cars through a ripple, a cut-in, fog and an emergency
 ## What goes in
 Units are metres and seconds. `Settings {}` suits a car and `Settings.cart()` a small cart, and
 src/settings.stet explains each field. Set `period`, `hard_braking` and `leader_braking` truthfully,
-since stopping in time depends on them. `lag` and the two noises are starting points.
+since stopping in time depends on them. `lag` and the two noises are starting points. Until a change
+of speed has revealed the lag, the follower plans for only about twice `lag`, so guess long.
 
 A `Reading` has the time, the follower's speed, and what's `ahead`:
 
@@ -50,6 +51,10 @@ A `Reading` has the time, the follower's speed, and what's `ahead`:
 | `:gap(Gap { leader, distance, age })` | The sensor measured a gap. A new `leader` clears what was estimated about the last one. If your sensor can't tell vehicles apart, use the sender of your leader's messages, or a constant. |
 | `:clear` | The sensor works, and nothing is in range. |
 | `:unknown` | The sensor has nothing new, or has failed. Never pass `:clear` for a dropout. |
+
+Give each vehicle its own steady identifier if you can. With a constant, it can take a few more gaps
+to notice that a new leader is slower. With one that changes at every gap, the leader's speed is
+never learned, and the follower can hit a parked vehicle.
 
 If your sensor's gaps arrive late, give their `age`. The follower can't detect that delay, and 0.3 s
 of it is enough to make waves in a long line.
@@ -87,7 +92,8 @@ estimates, and whether those match the real world is only tested.
 
 **Braking**
 - It commands full braking whenever the stopping distance that it reports exceeds the room that it
-  reports. The only other time is if either is NaN, which no test has produced.
+  reports. The only other time is if either is NaN, which no test has produced. That it doesn't
+  brake needlessly, by reporting too long a distance or too little room, is only tested.
 - At all other times, the acceleration is within `comfort_braking` and `comfort_acceleration`, and
   there's room to go on at the measured speed for the reaction time, and then stop at
   `hard_braking`. The reaction time is the period, or the last step's length if that was longer,
@@ -103,10 +109,11 @@ estimates, and whether those match the real world is only tested.
   infinite.
 - A new gap never places the leader further off than was measured. Without one, the leader stays
   where it was, and the follower's own travel is taken off.
-- The room counts on no more speed than the gaps showed, less what braking could have hidden in the
-  noise. At first sight, the speed that they show is the follower's own. A leader that reverses
-  faster than noise explains takes room away, and so does a slower speed in a message that's
-  believed. Which messages are believed is only tested, and so is that the room isn't too small.
+- The room counts on no more than the leader's estimated speed, less what braking could have hidden
+  in the noise. At first sight, that estimate is the follower's own speed. That later estimates
+  agree with the gaps is only tested.
+- A leader that reverses faster than noise explains takes room away, and so does a slower speed in a
+  message that's believed. Which messages are believed is only tested.
 
 **Smoothness and staleness**
 - The time gap that it aims for is always between its minimum and its maximum. After the first step,
@@ -114,8 +121,9 @@ estimates, and whether those match the real world is only tested.
 - The acceleration keeps to `comfort_jerk`, except into or out of hard braking, and when going stale
   cuts the power.
 - Readings are stale exactly when the gap sensor's latest report is older than `stale_after`, or
-  there has been none. The time gap doesn't shrink then, the acceleration is never positive, and the
-  brakes come on as fast as comfort allows.
+  there has been none. A gap with a new identifier counts as the latest, however old it is. While
+  they're stale, the time gap doesn't shrink, the acceleration is never positive, and the brakes
+  come on as fast as comfort allows.
 
 **Leaders and readings**
 - After a gap with a new identifier, what's estimated about the leader comes only from that reading,
@@ -130,17 +138,19 @@ The estimates of the leader's motion, the noise, the lag and the drag are tested
 so are the choice among the other three modes and how wide a time gap it wants. So is all that
 depends on them:
 - While a leader brakes, the room is compared with the true one at each step, with gaps that are
-  lost or late. A car's is at most 0.2 m too long with exact sensors, and under 2 m with ordinary
-  noise. With gaps that are seconds apart it can be a few metres too long.
+  lost, late or up to 10 s apart. A car's is at most 0.2 m too long with exact sensors, and under 2
+  m with ordinary noise. With exact sensors it's as close half a second after another vehicle has
+  taken the leader's place, even under the same identifier.
 - The stopping distance covers the true one down a slope, after a late step, when the power is cut,
   and when drag lets go. That's with exact sensors, and a lag that's as the settings say.
 - It stops short of a leader that brakes as hard as the settings allow, with gaps up to five times
   as noisy as stated, a lag of 0.9 s against a guess of 0.4 s, a sensor that fails just then, or a
   steady downhill slope as strong as `comfort_acceleration`. A new slope takes seconds to estimate,
-  so leave `min_time_gap` some margin if the road has sharp crests.
+  and a default car can hit a leader that brakes just as the road tips down by 15%. So widen
+  `min_time_gap` if the road has sharp crests.
 - Ripples shrink along a line of ten cars, and along one of thirty with a low limit on jerk. Twenty
   that overreact make a stop-and-go wave at a fixed time gap, and damp it within minutes when they
-  may adapt.
+  may adapt. At a crawl, below about 0.5 m/s for a car, a line does stop and go.
 - From rest, it moves off and keeps up against any steady drag up to 60% of `comfort_acceleration`,
   without braking hard or taking the drag for lag. The slower the cruise speed, the longer it takes
   to find the drag: up to 6 s after its brakes let go, for a car that's to cruise at 0.25 m/s.

@@ -434,7 +434,7 @@ spec fn knows_its_room(follower: Follower, last_mode: Mode, reading: Reading, ro
 }
 
 // However the doubts are worked out, a new gap caps the room: the leader can't stop any further off
-// than that gap, plus its braking distance at the speed that its gaps show.
+// than that gap, plus its braking distance at its estimated speed.
 spec fn respects_the_gap(before: Follower, after: Follower, reading: Reading, room: F64) -> Bool {
   :gap(gap) = reading.ahead else return true
   leader = after.leader else return false

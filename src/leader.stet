@@ -289,7 +289,7 @@ fn position_of(gap: Gap, own: Motion) -> F64 {
   gap.distance - max(own.distance_in_last(gap.age.float_seconds()), 0.0)
 }
 
-// Whether the room may count on this speed. It's no more than the gaps showed, less what the leader
+// Whether the room may count on this speed. It's no more than was estimated, less what the leader
 // could have lost unnoticed, and no more than a believable message says. Reversing is ignored only
 // as far as noise could explain it.
 pub spec fn is_cautious(leader: Leader, settings: Settings, time: Duration, speed: F64) -> Bool {
