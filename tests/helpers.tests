@@ -1,4 +1,6 @@
 import following { Command, Mode, Settings }
+import math { tau }
+import random
 import ../demo/line { Line, Sensors }
 import ../demo/vehicle { Vehicle }
 
@@ -11,6 +13,32 @@ pub fn pair(speed: F64, gap: F64, settings: Settings = Settings {}, lag: F64 = 0
   line
 }
 
+pub const laden_truck = Settings {
+  cruise_speed: 28.0,
+  comfort_acceleration: 1.0,
+  comfort_braking: 1.5,
+  comfort_jerk: 2.0,
+  hard_braking: 4.0,
+  leader_braking: 4.0,
+  lag: 600ms,
+}
+
+// A line on a slope, whose vehicles' lag and sensors' noise are just as the settings say.
+pub fn as_stated(
+  settings: Settings,
+  speed: F64,
+  gap: F64,
+  seed: Int,
+  slope: F64 = 0.0,
+  count: Size = 1,
+) -> Line {
+  vehicle = Vehicle { speed, lag: settings.lag.float_seconds(), slope }
+  var line = Line.new(settings, vehicle, count, gap)
+  line.sensors = Sensors { gap_noise: settings.gap_noise, speed_noise: settings.speed_noise }
+  line.rng = random.new(seed)
+  line
+}
+
 // The first car's last command.
 pub fn command_of(line: Line) -> Command { line.cars[0].command else panic("the line has run") }
 
@@ -20,6 +48,9 @@ pub data Run {
   closest: F64 = F64.infinity(),
   farthest: F64 = 0.0,
   longest_lag: F64 = 0.0,
+  // The least speed of any car, and whether any braked hard.
+  slowest: F64 = F64.infinity(),
+  has_braked_hard: Bool = false,
   // The first car's modes, without repeats.
   modes: List<Mode> = [],
 }
@@ -31,15 +62,34 @@ pub fn run(
   head_acceleration: F64 = 0.0,
   top_speed: F64 = F64.infinity(),
 ) -> Run {
+  seconds = line.period.float_seconds()
+  watch(edit line, duration, (_, speed) => min(head_acceleration, (top_speed - speed) / seconds))
+}
+
+// Adds size × sin(rate × time) to the head's speed.
+pub fn swing(edit line: Line, duration: Duration, size: F64, rate: F64) -> Run {
+  watch(edit line, duration, (time, _) => size * rate * (rate * time.float_seconds()).cos())
+}
+
+// Half a minute of swings reveals the lag, and a steady minute lets the time gap come to rest.
+pub fn settle(edit line: Line) -> Run {
+  rate = tau / 10.0
+  watch(edit line, 90s, (time, _) => {
+    if time < 30s { rate * (rate * time.float_seconds()).cos() } else { 0.0 }
+  })
+}
+
+// The head's acceleration is a function of the line's time and the head's speed.
+fn watch(edit line: Line, duration: Duration, head_acceleration: fn(Duration, F64) -> F64) -> Run {
   var seen = Run {}
   for _ in 0..duration / line.period {
-    line.advance(
-      min(head_acceleration, (top_speed - line.head.speed) / line.period.float_seconds())
-    )
+    line.advance(head_acceleration(line.time, line.head.speed))
     for i, car in line.cars {
       seen.closest = min(seen.closest, line.gap(i))
       seen.farthest = max(seen.farthest, line.gap(i))
       seen.longest_lag = max(seen.longest_lag, car.follower.lag())
+      seen.slowest = min(seen.slowest, car.vehicle.speed)
+      if car.command?.mode == :braking_hard { seen.has_braked_hard = true }
     }
 
     seen.modes.push(command_of(line).mode)
