@@ -29,7 +29,7 @@
 4. While my readings are stale, my time gap never shrinks, and I never ask to speed up.
 5. Nothing that I estimated about one leader is applied to the next.
 6. I don't run into a leader that brakes as hard as the settings allow for.
-7. A line of followers doesn't turn a ripple into a stop-and-go wave.
+7. Except at a crawl, a line of followers doesn't turn a ripple into a stop-and-go wave.
 8. The identifier that comes with the gap names my leader. A radio also hears other vehicles, so I
    ignore a message from anyone else, and it doesn't change my leader.
 9. Only my gap sensor's readings can be stale. Messages are optional, so losing them isn't
@@ -45,6 +45,8 @@
 13. With room ahead and fresh readings, I move off and keep up, against any steady drag up to 60% of
     my comfortable acceleration.
 14. I don't run into my leader, however long I was held back.
+15. Down a steady hill, ordinary following needs no hard braking and makes no wave, so long as my
+    maximum time gap is enough.
 
 ## Other rules that a user would notice
 - While readings are stale, the follower brakes comfortably to a stop, even if the road was clear.
@@ -52,7 +54,13 @@
 - The time gap widens by at most 0.1 s each second, and shrinks by at most 0.02 s. When a whole line
   widens at once, as in fog, its tail slows markedly while the line stretches.
 - The time gap also widens for a long period, a low limit on jerk, or a leader with better brakes.
-  It doesn't widen downhill, where hard braking starts sooner instead.
+- It widens for a downhill slope once that has lasted a few seconds and stands out from the noise,
+  which takes about 0.1 m/s² for a car. So the top of a hill can still set off hard braking.
+- The comfort limits apply to the command, so a downhill slope takes its share of `comfort_braking`.
+  The follower closes in more slowly there, and on a slope that takes all of it, only hard braking
+  holds it back.
+- Waiting on a downhill, about one follower in a hundred creeps up to its leader, and is stopped by
+  hard braking at half of the standstill gap.
 - The stopping distance takes an estimated downhill slope off `hard_braking`, down to a tenth of it.
   The command is still `hard_braking`.
 - A new leader's speed isn't doubted for how few its gaps are, until they span half a second or

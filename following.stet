@@ -284,6 +284,7 @@ fn Follower.next_time_gap(self, reaction: F64, elapsed: Duration, is_stale: Bool
   conditions = Conditions {
     speed: @response.motion().speed,
     reaction,
+    descent: @response.descent(),
     gap_noise: if @leader is some(leader) { leader.noise() } else { @settings.gap_noise },
     speed_noise: @response.noise(),
     silence: @leader?.silence else 0.0,
@@ -318,6 +319,7 @@ fn Follower.plan(self, time: Duration, time_gap: Duration, reaction: F64, room: 
       time_gap: time_gap.float_seconds(),
       lag: @response.lag(),
       drag: @response.drag(),
+      descent: @response.descent(),
       reaction,
     }
 

@@ -99,9 +99,10 @@ pub fn time_to_notice(settings: Settings, gap_noise: F64) -> F64 {
   (4.0 * gap_noise / leader_braking(settings)).sqrt()
 }
 
-// How much more time gap it takes to follow a leader that has better brakes, in seconds.
-pub fn handicap(settings: Settings, speed: F64) -> F64 {
-  max(speed, 0.0) / 2.0 * (1.0 / settings.hard_braking - 1.0 / leader_braking(settings))
+// How much more time gap it takes to follow a leader that can stop sooner, in seconds. The follower
+// slows down at the rate `braking`.
+pub fn handicap(settings: Settings, speed: F64, braking: F64) -> F64 {
+  max(speed, 0.0) / 2.0 * (1.0 / braking - 1.0 / leader_braking(settings))
 }
 
 // If the follower had the better brakes, the two could touch on the way to stops that are apart.

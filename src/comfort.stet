@@ -25,6 +25,7 @@ pub data Scene {
   time_gap: F64,
   lag: F64,
   drag: F64,
+  descent: F64,
   reaction: F64,
 }
 
@@ -77,10 +78,11 @@ fn to_follow(settings: Settings, scene: Scene) -> F64 {
 
 // How fast to close a gap that's too long, or (if negative) to reopen one that's too short. It's
 // proportional to a small error. For a large one, it's a speed that gentle braking can undo in
-// time.
+// time. Downhill, the slope takes its share of the brakes.
 fn closing_speed(settings: Settings, scene: Scene) -> F64 {
   error = scene.gap - scene.wanted_gap
-  braking = settings.comfort_braking * if error > 0.0 { 0.5 } else { 0.15 }
+  usable = max(settings.comfort_braking - scene.descent, settings.comfort_braking / 10.0)
+  braking = if error > 0.0 { 0.5 * usable } else { 0.15 * settings.comfort_braking }
   knee = braking * max(2.5, 3.0 * scene.reaction)
   ((2.0 * braking * error.abs() + knee * knee).sqrt() - knee).copysign(error)
 }

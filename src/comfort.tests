@@ -17,6 +17,7 @@ fn swing_behind(lag: F64, rate: F64) -> F64 {
       time_gap: 1.5,
       lag,
       drag: 0.0,
+      descent: 0.0,
       reaction: lag + 0.01,
     }
 
@@ -46,6 +47,7 @@ fn mode_at(gap: F64, last_mode: Mode) -> Mode {
     time_gap: 1.9,
     lag: 0.4,
     drag: 0.0,
+    descent: 0.0,
     reaction: 0.5,
   }
 

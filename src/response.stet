@@ -23,6 +23,8 @@ pub type Response {
   // The drag that seemed to hold the vehicle when it last stood, as a positive number. It fades as
   // moving puts the estimate to the test.
   untested_drag: F64 = 0.0,
+  // The drag, averaged over the last few seconds.
+  lasting_drag: F64 = 0.0,
 }
 
 data Model {
@@ -65,6 +67,10 @@ const drag_drift = 0.04
 // than this, a standing start would teach too little about the lag.
 const standing_drift = 0.14
 
+// Noise and a misjudged lag pass for drag briefly, but a hill lasts. The drag is averaged with this
+// time constant, in seconds, to tell them apart.
+const hill_time = 3.0
+
 // Untested drag could pass for lag if it's more than this share of the comfortable acceleration.
 const holding_drag = 0.2
 
@@ -100,6 +106,10 @@ pub fn Response.drive(self) -> F64 { @average(model => model.drive) }
 
 // The acceleration that nobody commanded. It's negative uphill.
 pub fn Response.drag(self) -> F64 { @filter.mean[1] }
+
+// The push of the hill that it's going down, as far as that stands out from the noise. It's zero on
+// the level and uphill.
+pub fn Response.descent(self) -> F64 { max(@lasting_drag - 2.0 * @filter.spread(1), 0.0) }
 
 // How much of the drag could vanish at any moment, as a positive number. Standing shows only that
 // something holds the vehicle, which may be about to let go.
@@ -173,6 +183,7 @@ pub fn Response.update(edit self, settings: Settings, command: F64, seconds: F64
   @weigh(settings)
   @filter.mean = @average_state()
   @cautious_lag += (@longest_likely_lag() - @cautious_lag) * (1.0 - (-seconds / smoothing).exp())
+  @lasting_drag += (@drag() - @lasting_drag) * (1.0 - (-seconds / hill_time).exp())
 
   // The filter's errors shrink by about half of its speed gain at each step, so this outlasts them.
   @untested_drag *= 1.0 - speed_gain / 3.0

@@ -28,6 +28,12 @@ test "it learns the lag and the slope from noisy speeds" {
   expect response.drag().is_near(car.slope, 0.15)
 }
 
+test "a descent is found to within its noise, and is never seen on the level or uphill" {
+  slope = each(-0.5, 0.0, 0.5, 1.5)
+  response = learn(Vehicle { speed: 40.0, lag: 0.4, slope }, pulses, each(0.0, 0.05))
+  expect max(slope - 0.15, 0.0) <= response.descent() <= max(slope, 0.0)
+}
+
 test "a steady speed teaches it nothing about the lag" {
   response = learn(Vehicle { speed: 20.0, lag: 1.0 }, List.filled(100, 0.0), 0.05)
   expect response.lag().is_near(0.4, 0.05) and response.cautious_lag > 0.55

@@ -6,6 +6,8 @@ import ./settings { Settings }
 pub data Conditions {
   speed: F64,
   reaction: F64,
+  // The push of a downhill slope, in m/s².
+  descent: F64,
   gap_noise: F64,
   speed_noise: F64,
   // The greatest age that the leader's gap has had lately.
@@ -26,7 +28,9 @@ pub fn wanted(settings: Settings, conditions: Conditions) -> F64 {
   // Any closer than this, and ordinary driving would set off hard braking. Behind a leader that's
   // slowing down, the follower is the faster of the two, which uses up a share of the time gap.
   usual_notice = braking.time_to_notice(settings, poor_noise * settings.gap_noise)
-  needed = conditions.reaction + 1.5 * usual_notice + braking.handicap(settings, conditions.speed)
+  deceleration = braking.deceleration(settings, conditions.descent)
+  handicap = braking.handicap(settings, conditions.speed, deceleration)
+  needed = conditions.reaction + 1.5 * usual_notice + handicap
   least = needed / (1.0 - 0.7 * settings.comfort_braking / settings.hard_braking)
 
   // A low limit on jerk delays every response beyond the reaction time, and a follower that's

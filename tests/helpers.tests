@@ -80,7 +80,11 @@ pub fn settle(edit line: Line) -> Run {
 }
 
 // The head's acceleration is a function of the line's time and the head's speed.
-pub fn watch(edit line: Line, duration: Duration, head_acceleration: fn(Duration, F64) -> F64) -> Run {
+pub fn watch(
+  edit line: Line,
+  duration: Duration,
+  head_acceleration: fn(Duration, F64) -> F64,
+) -> Run {
   var seen = Run {}
   for _ in 0..duration / line.period {
     line.advance(head_acceleration(line.time, line.head.speed))
