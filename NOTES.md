@@ -1,25 +1,9 @@
 # Notes
 
 ## Open questions about the spec
-1. Should a late gap from the last leader be ignored? The spec says that a new identifier *always*
-   clears the estimates, so one that arrives out of order does too. The room can then be about 15 m
-   too long for a step. Ignoring it would delay a real new leader that a slower sensor saw.
-2. Should an identifier that keeps changing end rule 12's benefit of the doubt? If it changes at
-   every gap, a car hits a parked vehicle. The cure would carry something from one leader to the
-   next, against the spec and rule 5.
-3. Should a new leader's first gaps count for less when they come quickly? After an 8 m cut-in at
-   25 m/s, their noise sets off up to 0.2 s of hard braking in 1 run of 200 at 10 gaps a second, a
-   third of runs at 50, and half at 100. Doubting them would delay braking for a parked vehicle.
-4. Does rule 7 apply at a crawl? Behind a leader at a steady 0.4 m/s, the twentieth car goes between
-   0 and 1.2 m/s, as such a leader can't be told from a parked one. Following it smoothly would let
-   noise creep a waiting follower forward.
-5. Is swinging behind a steady leader "amplifying ripples"? Only a leader's ripple starts the
-   measurement, so a car that delivers three times its command swings between 13 and 24 m/s with
-   little widening. Counting its own swings would also count its changes of time gap.
-6. Should rule 6 hold over a sharp crest? At 28 m/s, with the leader braking as the slope changes, a
-   default car hit it in 3 runs of 100 from level to 15% down, and in 41 from 9% up. It never did
-   with a change of 10%, or a `min_time_gap` of 2.5 s. A setting for the steepest slope would cover
-   it, at the cost of wider gaps everywhere.
+1. Must a car that has settled on the level always have a time gap under 1.6 s? In about 1 run of
+   200, noise leaves it at up to 1.75 s for a while, through the estimated lag or the ripple margin.
+   Ruling that out would change time gaps on the level, which are to stay as they are.
 
 ## Rules that must always hold
 1. Whenever my predicted stopping distance exceeds the room available, I brake hard, whatever the
@@ -27,7 +11,8 @@
 2. At any other time, I stay within the comfort limits on acceleration and braking.
 3. My time gap is never below its minimum.
 4. While my readings are stale, my time gap never shrinks, and I never ask to speed up.
-5. Nothing that I estimated about one leader is applied to the next.
+5. Nothing that I estimated about one leader is applied to the next. A new identifier always clears
+   the estimates, even if it comes late or keeps changing.
 6. I don't run into a leader that brakes as hard as the settings allow for.
 7. Except at a crawl, a line of followers doesn't turn a ripple into a stop-and-go wave.
 8. The identifier that comes with the gap names my leader. A radio also hears other vehicles, so I
@@ -82,6 +67,7 @@
 - The stopping distance counts on no drag at rest, and on more of it over the first seconds of
   moving.
 - A follower that comes free close behind its leader lurches, and may brake hard.
+- Swinging behind a steady leader needn't widen the gap, as only a leader's ripple is measured.
 - Ripples aren't measured until 8 s after a first start behind a leader. Later stops and starts
   count.
 - The same leader's gap is ignored if it's repeated or out of order. One wild gap is left out of the

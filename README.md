@@ -44,6 +44,9 @@ src/settings.stet explains each field. Set `period`, `hard_braking` and `leader_
 since stopping in time depends on them. `lag` and the two noises are starting points. Until a change
 of speed has revealed the lag, the follower plans for only about twice `lag`, so guess long.
 
+A vehicle has to deliver about the acceleration that it's given. One that delivers three times as
+much swings widely even behind a steady leader, and the time gap doesn't widen for that.
+
 A `Reading` has the time, the follower's speed, and what's `ahead`:
 
 | `ahead` | When |
