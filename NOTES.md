@@ -26,7 +26,8 @@
     hold back a further 0.25 s of travel, so that I don't stutter.
 12. I take a leader that I've seen only once to match my speed, unless its message says that it's
     slower. So I don't brake hard at every lane change, but I brake for a parked vehicle with no
-    radio one gap reading later.
+    radio one gap reading later. A sensor that gives more than ten gaps a second makes such needless
+    braking no likelier, and notices a parked vehicle as early as ten a second would.
 13. With room ahead and fresh readings, I move off and keep up, against any steady drag up to 60% of
     my comfortable acceleration.
 14. I don't run into my leader, however long I was held back.
@@ -49,7 +50,7 @@
 - The stopping distance takes an estimated downhill slope off `hard_braking`, down to a tenth of it.
   The command is still `hard_braking`.
 - A new leader's speed isn't doubted for how few its gaps are, until they span half a second or
-  `stale_after` has passed. Noise in its second gap can set off brief hard braking.
+  `stale_after` (or 0.2 s, if that's longer) has passed.
 - A new leader clears the measured gap noise, dropouts and ripple margin too. The time gap then
   shrinks at its usual rate. What's known about the follower's own lag is kept.
 - If the gap sensor is much noisier than `gap_noise` says, a new leader can set off brief hard braking

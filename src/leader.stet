@@ -14,6 +14,7 @@ pub type Leader {
   filter: Filter<3>,
   pub readonly measured_at: Duration,
   first_seen_at: Duration,
+  first_measured_at: Duration,
   // Whether its speed is still the guess that it matches the follower's.
   is_seen_once: Bool = true,
   // The follower's own position.
@@ -48,6 +49,10 @@ const outlier_surprise = 4.0
 // A leader is no longer new once its gaps span more than this, however long they stay fresh.
 const settling_time = 500ms
 
+// A new leader's speed is taken wholly from its gaps once they span this long. Until then, noise
+// sways it the more, the quicker the sensor is.
+const telling_span = 100ms
+
 // A silence is forgotten with this time constant, in seconds.
 const silence_memory = 30.0
 
@@ -73,6 +78,7 @@ pub fn Leader.new(
     filter: Filter<3>.new([position, own.speed, 0.0], spreads, settings.gap_noise),
     measured_at: time - gap.age,
     first_seen_at: time,
+    first_measured_at: time - gap.age,
     scatter: Scatter.new(time - gap.age, position),
     sighting: Sighting { time: time - gap.age, distance: position, speed: own.speed, speed_spread },
     silence: gap.age.float_seconds(),
@@ -117,8 +123,9 @@ pub fn Leader.sure_speed(self, settings: Settings, time: Duration) -> F64 {
   claim if settings.hard_braking > 0.0 { not (result > max(@sighting.speed, 0.0)) }
 
   // A new leader's speed gets the benefit of the doubt, or each lane change would mean hard
-  // braking.
-  is_new = time - @first_seen_at <= settings.stale_after
+  // braking. A quick sensor needs that for as long as a slower one, though its gaps go stale
+  // sooner.
+  is_new = time - @first_seen_at <= max(settings.stale_after, 2 * telling_span)
     and @sighting.time - @first_seen_at <= settling_time
   doubt = @hidden_speed(settings) + if is_new { 0.0 } else { 2.0 * @sighting.speed_spread }
   var speed = if @sighting.speed >= 0.0 {
@@ -205,7 +212,7 @@ pub fn Leader.measure(edit self, settings: Settings, gap: Gap, time: Duration, o
   @sighting = Sighting {
     time: @measured_at,
     distance: min(@filter.mean[0] - 2.0 * @filter.spread(0) - @travelled, distance),
-    speed: @filter.mean[1],
+    speed: @shown_speed(),
     speed_spread: @filter.spread(1),
   }
 }
@@ -215,6 +222,15 @@ pub fn Leader.note_silence(edit self, settings: Settings, time: Duration, elapse
   // No time gap could allow for a longer silence, so remembering one would only delay recovery.
   age = min(time - @measured_at, settings.max_time_gap).float_seconds()
   @silence = max(age, @silence * (-elapsed.float_seconds() / silence_memory).exp())
+}
+
+// The speed that the gaps have shown. A new leader's first guess stands for as long as noise could
+// explain them, by an allowance that fades to nothing as they become telling.
+fn Leader.shown_speed(self) -> F64 {
+  progress = (@measured_at - @first_measured_at).float_seconds() / telling_span.float_seconds()
+  if progress >= 1.0 { return @filter.mean[1] }
+  allowance = outlier_surprise * @filter.spread(1) * (1.0 - progress)
+  min(@sighting.speed, @filter.mean[1] + allowance)
 }
 
 // Two gaps show only the average speed between them, and the filter expects a gentle driver. So
