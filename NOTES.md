@@ -83,4 +83,5 @@
   never adds room.
 - Vehicles only go forward. A slightly negative speed or gap is accepted, as noise. A leader that
   seems to reverse takes room away only beyond what noise explains, which is more for a new leader.
-- A setting that's a plain number has to be from 0.000001 to 1,000,000, and `lag` at most 5 s.
+- `steepest_descent` has to be from 0 to half of `hard_braking`. Any other setting that's a plain
+  number has to be from 0.000001 to 1,000,000, and `lag` at most 5 s.

@@ -17,6 +17,9 @@ pub data Settings {
   hard_braking: F64 = 8.0,
   // The hardest that any leader can brake. It's taken to be at least hard_braking.
   leader_braking: F64 = 8.0,
+  // The most that a slope ever pushes this vehicle forward, up to half of hard_braking. A 10% hill
+  // gives about 1. With 0, the follower allows only for the slope that it has estimated.
+  steepest_descent: F64 = 0.0,
   // The time between steps.
   period: Duration = 100ms,
   // Readings that are older than this are stale.
@@ -73,6 +76,10 @@ pub fn first_bad(settings: Settings) -> Str? {
   if not is_positive(settings.comfort_jerk) { return "comfort_jerk" }
   if not (settings.comfort_braking <= settings.hard_braking <= largest) { return "hard_braking" }
   if not is_positive(settings.leader_braking) { return "leader_braking" }
+  if not (0.0 <= settings.steepest_descent <= settings.hard_braking / 2.0) {
+    return "steepest_descent"
+  }
+
   if settings.period <= 0s { return "period" }
   if settings.stale_after < 0s { return "stale_after" }
   if not (0s <= settings.lag <= longest_lag) { return "lag" }

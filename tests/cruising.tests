@@ -1,4 +1,4 @@
-import following { Follower, Reading, Settings }
+import following { BadSetting, Follower, Reading, Settings }
 import ../demo/vehicle { Vehicle }
 
 test "on a clear road it settles at the cruise speed, within the comfort limits" {
@@ -54,6 +54,18 @@ test "a bad setting is refused by name" {
 
     expect refusal == "the setting {name} is out of range"
   }
+}
+
+test "`steepest_descent` is accepted from 0 to half of `hard_braking`" {
+  expect Follower.new(Settings { steepest_descent: each(0.0, 4.0) }) succeeds
+  expect Follower.new(
+    each(
+      Settings { steepest_descent: -0.1 },
+      Settings { steepest_descent: 4.1 },
+      Settings { steepest_descent: F64.nan() },
+      Settings { steepest_descent: 2.1, hard_braking: 4.0 },
+    )
+  ) fails BadSetting { name: "steepest_descent" }
 }
 
 test "a bad time or speed is refused, and the step can be tried again" {
