@@ -372,9 +372,11 @@ spec fn time_to_react(follower: Follower, interval: Duration) -> F64 {
     + max(follower.response.cautious_lag, 0.01)
 }
 
-// Unless it brakes hard, it has room to go on at its speed until it could brake, and then to stop.
+// Unless it brakes hard, it has room to go on at its speed until it could brake, and then to stop
+// down its steepest descent.
 spec fn can_react(follower: Follower, speed: F64, interval: Duration, command: Command) -> Bool {
-  slowing = speed * speed / (2.0 * follower.settings.hard_braking)
+  settings = follower.settings
+  slowing = speed * speed / (2.0 * (settings.hard_braking - settings.steepest_descent))
   if command.mode != :braking_hard and speed > 0.0 {
     slowing + speed * time_to_react(follower, interval) <= command.room
   }

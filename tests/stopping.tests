@@ -67,6 +67,26 @@ test "it stops behind a leader that slams on its brakes, going downhill" (
   expect run(edit line, 30s, -settings.leader_braking).closest > 0.5
 }
 
+test "a moving follower's stopping distance covers the road tipping down at any moment" (
+  steepness: Percent,
+  rise: Percent,
+) {
+  usual = each(Settings {}, truck, nimble, Settings { period: 500ms })
+  settings = Settings { ..usual, steepest_descent: usual.hard_braking * F64(steepness + 1) / 202.0 }
+  var line = downhill(settings, each(1, 29), -0.009 * F64(rise), Sensors {}, 1)
+  for acceleration in [0.5, -1.0, 1.0, -2.0] {
+    for _ in 0..6s / line.period {
+      tipped = Vehicle { ..line.cars[0].vehicle, slope: settings.steepest_descent }
+      line.advance(acceleration)
+      command = command_of(line)
+      if tipped.speed > 0.2 {
+        distance = true_stopping_distance(tipped, settings, command, line.period)
+        expect command.stopping_distance >= distance
+      }
+    }
+  }
+}
+
 test "after a late step, the stopping distance allows for the next being as late" {
   settings = each(Settings {}, nimble)
   var line = downhill(settings, each(5, 29), 0.0, Sensors {}, 1)
