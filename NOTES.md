@@ -4,6 +4,8 @@
 1. Must a car that has settled on the level always have a time gap under 1.6 s? In about 1 run of
    200, noise leaves it at up to 1.75 s for a while, through the estimated lag or the ripple margin.
    Ruling that out would change time gaps on the level, which are to stay as they are.
+2. Which gives way when rule 6 needs more than the standstill gap? The gap does. If a crest could
+   roll a crawling follower too far, it stops further back. README.md has the figures.
 
 ## Rules that must always hold
 1. Whenever my predicted stopping distance exceeds the room available, I brake hard, whatever the
@@ -13,7 +15,8 @@
 4. While my readings are stale, my time gap never shrinks, and I never ask to speed up.
 5. Nothing that I estimated about one leader is applied to the next. A new identifier always clears
    the estimates, even if it comes late or keeps changing.
-6. I don't run into a leader that brakes as hard as the settings allow for.
+6. I don't run into a leader that brakes as hard as the settings allow for, however the road tips,
+   up to my steepest descent. With that at 0, I allow only for the slope that I've estimated.
 7. Except at a crawl, a line of followers doesn't turn a ripple into a stop-and-go wave.
 8. The identifier that comes with the gap names my leader. A radio also hears other vehicles, so I
    ignore a message from anyone else, and it doesn't change my leader.
@@ -33,6 +36,9 @@
 14. I don't run into my leader, however long I was held back.
 15. Down a steady hill, ordinary following needs no hard braking and makes no wave, so long as my
     maximum time gap is enough.
+16. While I'm moving, I keep the room to stop if the road tips down to my steepest descent at any
+    moment, and a time gap at which that needs no hard braking in ordinary following. I still hold
+    my speed and move off.
 
 ## Other rules that a user would notice
 - While readings are stale, the follower brakes comfortably to a stop, even if the road was clear.
@@ -45,10 +51,14 @@
 - The comfort limits apply to the command, so a downhill slope takes its share of `comfort_braking`.
   The follower closes in more slowly there, and on a slope that takes all of it, only hard braking
   holds it back.
-- Waiting on a downhill, about one follower in a hundred creeps up to its leader, and is stopped by
-  hard braking at half of the standstill gap.
-- The stopping distance takes an estimated downhill slope off `hard_braking`, down to a tenth of it.
-  The command is still `hard_braking`.
+- Waiting on a downhill with no `steepest_descent`, about one follower in a hundred creeps up to its
+  leader, and is stopped by hard braking a little over half of the standstill gap from it.
+- The stopping distance takes an estimated downhill slope off `hard_braking`, down to a tenth of it,
+  or `steepest_descent` if that's more. The command is still `hard_braking`.
+- With a `steepest_descent`, a waiting follower holds its brakes against that slope, as far as
+  `comfort_braking` allows. It may brake hard briefly as it inches up to a parked leader.
+- With a `steepest_descent`, a new leader's gaps take longer than 0.1 s to count in full, by that
+  setting's share of `hard_braking`. A parked vehicle is still noticed at the same gap.
 - A new leader's speed isn't doubted for how few its gaps are, until they span half a second or
   `stale_after` (or 0.2 s, if that's longer) has passed.
 - A new leader clears the measured gap noise, dropouts and ripple margin too. The time gap then

@@ -47,6 +47,8 @@ of speed has revealed the lag, the follower plans for only about twice `lag`, so
 A vehicle has to deliver about the acceleration that it's given. One that delivers three times as
 much swings widely even behind a steady leader, and the time gap doesn't widen for that.
 
+On a road with crests, set `steepest_descent`, as "Hills" explains below.
+
 A `Reading` has the time, the follower's speed, and what's `ahead`:
 
 | `ahead` | When |
@@ -96,6 +98,34 @@ The time gap can stay above `min_time_gap` even with good sensors, as it has to 
 lag. With the defaults it's about 1.8 s until some change of speed has revealed that lag, and then
 1.5 s. A step takes about 2 µs.
 
+## Hills
+Down a steady hill, the time gap widens by itself for the estimated slope, and shrinks back
+afterwards. A truck at 26 m/s goes from about 2.2 s to 3 s on a 7% hill.
+
+No reading can foretell a crest, so set `steepest_descent` to the most that a slope on your roads
+ever pushes the vehicle forward. That's about 0.1 m/s² for each 1% of grade, and can be up to half
+of `hard_braking`. A moving follower then keeps the room to stop if the road tips down that far at
+any moment, even from a rise. **A steeper crest isn't covered,** and at the default of 0, none is:
+a truck can hit a leader that brakes just as a 10% hill begins.
+
+It costs a wider time gap everywhere. These are for the level, once the lag has been learned. The
+truck has `hard_braking` and `leader_braking` of 4, `comfort_braking` of 1.5, and a lag of 0.6 s.
+
+| `steepest_descent` | Car at 10 m/s | Car at 25 m/s | Truck at 10 m/s | Truck at 25 m/s |
+|-|-|-|-|-|
+| 0 | 1.5 s | 1.5 s | 1.9 s | 1.9 s |
+| 1 | 1.6 s | 1.8 s | 2.9 s | 3.8 s |
+| The most (4 for the car, 2 for the truck) | 3.1 s | 4.6 s | 5.1 s | 8.2 s |
+
+- Raise `max_time_gap` to cover that, and any steady hill. If it's much too short, the follower
+  keeps its room by braking hard, even behind a steady leader.
+- Make `lag` no shorter than the truth. A tipping road can pass for a short lag, so with a
+  `steepest_descent` the follower never plans for less than `lag`, but it may plan for just that.
+- The follower still stops at `standstill_gap`, unless a crest could roll it over 3/8 of that
+  distance from a crawl. That takes a steep setting, and is worse on a rise, with a long period, or
+  before the lag has been learned. A car stops about 2.2 m back with 1.5, and 2.2 to 2.8 m back
+  with 4, or about 4 m on a rise or when it has only just started.
+
 ## What's proved
 These hold for any accepted settings and any series of readings. They're about the follower's
 estimates, and whether those match the real world is only tested.
@@ -106,12 +136,15 @@ estimates, and whether those match the real world is only tested.
   brake needlessly, by reporting too long a distance or too little room, is only tested.
 - At all other times, the acceleration is within `comfort_braking` and `comfort_acceleration`, and
   there's room to go on at the measured speed for the reaction time, and then stop at
-  `hard_braking`. The reaction time is the period, or the last step's length if that was longer,
-  plus the lag that it plans for.
+  `hard_braking` less `steepest_descent`. The reaction time is the period, or the last step's length
+  if that was longer, plus the lag that it plans for.
 - At those times, the stopping distance is within 1 mm of what the laws of motion give. That allows
   for the command or a drive that's still pushing harder, the estimated slope, and the loss of any
   drag that's in doubt. This is proved for speeds from 0 to 1,000 m/s, pushes up to 100 m/s²,
   reaction times up to 100 s, and braking of at least 0.01 m/s² after the slope's share.
+- With a `steepest_descent`, that also allows for the road tipping so far at once, and for a drive
+  that lags as the settings say. It's then proved only above a crawl: four times `speed_noise`, and
+  the speed that the slope would add during the planned lag. The distance at a crawl is only tested.
 
 **Room**
 - The room ends where the leader would stop from where it was last placed, less half of
@@ -155,9 +188,14 @@ depends on them:
   and when drag lets go. That's with exact sensors, and a lag that's as the settings say.
 - It stops short of a leader that brakes as hard as the settings allow, with gaps up to five times
   as noisy as stated, a lag of 0.9 s against a guess of 0.4 s, a sensor that fails just then, or a
-  steady downhill slope as strong as `comfort_acceleration`. A new slope takes seconds to estimate,
-  and a default car can hit a leader that brakes just as the road tips down by 15%. So widen
-  `min_time_gap` if the road has sharp crests.
+  steady downhill slope as strong as `comfort_acceleration`.
+- It also does so on a rolling road that tips as far as `steepest_descent`, with a lag that's as the
+  settings say. With exact sensors, the stopping distance covers such a tip from 0.2 m/s up.
+- Ordinary following needs no hard braking with any `steepest_descent`, or down a steady slope of up
+  to two thirds of `comfort_braking`, so long as `max_time_gap` is enough. Ten trucks make no wave
+  down a 5% hill.
+- With periods from 5 to 80 ms, a harmless lane change sets off hard braking in at most 5 runs of
+  100. From 1 to 100 ms, a parked vehicle takes the room away within a tenth of a second.
 - Ripples shrink along a line of ten cars, and along one of thirty with a low limit on jerk. Twenty
   that overreact make a stop-and-go wave at a fixed time gap, and damp it within minutes when they
   may adapt. At a crawl, below about 0.5 m/s for a car, a line does stop and go.

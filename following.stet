@@ -8,6 +8,7 @@ must not panic
 
 import ./src/braking
 import ./src/comfort { Plan, Scene }
+import ./src/crest
 import ./src/leader { Leader, Sighting }
 import ./src/motion { Motion }
 import ./src/reading as readings
@@ -198,11 +199,12 @@ fn Follower.measure_ripple(edit self, reading: Reading, elapsed: Duration) {
   claim identical(@leader?.sighting, (old @leader)?.sighting)
   claim identical(@leader?.heard, (old @leader)?.heard)
 
+  wanted_gap = @wanted_gap(@command.time_gap, reading.speed, @reaction(elapsed))
   edit leader = @leader else return
   sample = Sample {
     speed: reading.speed,
     gap: leader.gap(reading.time),
-    wanted_gap: time_gaps.distance(@settings, @command.time_gap, reading.speed, leader.noise()),
+    wanted_gap,
     time_gap: @command.time_gap.float_seconds(),
     gap_noise: leader.noise(),
     is_cruising: @command.mode is :cruising,
@@ -232,7 +234,7 @@ fn Follower.decide(self, reading: Reading, elapsed: Duration) -> Command {
   claim if result.is_stale { result.acceleration <= 0.0 }
   claim changes_gradually(self, elapsed, result)
 
-  reaction = braking.reaction_time(@settings, elapsed, @response.cautious_lag)
+  reaction = @reaction(elapsed)
   is_stale = @is_stale(reading.time)
   time_gap = @next_time_gap(reaction, elapsed, is_stale)
 
@@ -247,22 +249,57 @@ fn Follower.decide(self, reading: Reading, elapsed: Duration) -> Command {
   previous = if is_stale { min(@command.acceleration, 0.0) } else { @command.acceleration }
   acceleration = comfort.limit(@settings, previous, plan.acceleration, elapsed)
 
-  push = @response.greatest_push(acceleration)
-  stopping_distance = braking.stopping_distance(reading.speed, push, reaction, @deceleration())
-  proof braking.weaker_goes_further(reading.speed, @deceleration(), @settings.hard_braking)
-  spec travel = reading.speed * reaction
-  proof rounding.larger_sum(
-    reading.speed * reading.speed / (2.0 * @settings.hard_braking),
-    reading.speed * reading.speed / (2.0 * @deceleration()),
-    travel,
-    travel,
-  )
+  stopping_distance = @stopping_distance(acceleration, reading.speed, elapsed)
   command = Command { acceleration, mode: plan.mode, time_gap, is_stale, stopping_distance, room }
   if stopping_distance <= room { return command }
   Command { ..command, acceleration: -@settings.hard_braking, mode: :braking_hard }
 }
 
+fn Follower.stopping_distance(self, command: F64, speed: F64, elapsed: Duration) -> F64 {
+  require elapsed > 0s
+
+  claim if command.is_nan() { result.is_nan() }
+  claim result.is_nan() or can_stop(@settings, speed, result)
+  claim result.is_nan() or is_enough_to_react(self, speed, elapsed, result)
+  claim is_its_stop(self, command, speed, elapsed, result)
+
+  reaction = @reaction(elapsed)
+  push = @greatest_push(command, speed, reaction)
+  spec downhill = @settings.hard_braking - @settings.steepest_descent
+  proof braking.weaker_goes_further(speed, @deceleration(), @settings.hard_braking)
+  proof braking.weaker_goes_further(speed, @deceleration(), downhill)
+  spec travel = speed * reaction
+  proof rounding.larger_sum(
+    speed * speed / (2.0 * downhill),
+    speed * speed / (2.0 * @deceleration()),
+    travel,
+    travel,
+  )
+  braking.stopping_distance(speed, push, reaction, @deceleration())
+}
+
+fn Follower.reaction(self, elapsed: Duration) -> F64 {
+  braking.reaction_time(@settings, elapsed, @response.cautious_lag)
+}
+
 fn Follower.deceleration(self) -> F64 { braking.deceleration(@settings, @response.drag()) }
+
+// The most that the vehicle could accelerate until a command has taken effect. Once it's moving,
+// that includes a crest. Its measured speed counts too, as a crest can fool the estimate.
+fn Follower.greatest_push(self, command: F64, speed: F64, reaction: F64) -> F64 {
+  is_moving = speed > 4.0 * @settings.speed_noise or not @response.may_be_standing
+  if not (is_moving and crest.is_expected(@settings)) { return @response.greatest_push(command) }
+  push = @response.greatest_push(max(command, @response.stated_drive))
+  tip = crest.tip(@settings, @response.sure_drag())
+  crest.push(@settings, push, tip, speed, reaction, @response.cautious_lag)
+}
+
+// How far a crest could take a follower that's barely moving.
+fn Follower.roll(self, reaction: F64) -> F64 {
+  tip = crest.tip(@settings, @response.drag())
+  push = crest.push(@settings, 0.0, tip, 0.0, reaction, @response.cautious_lag)
+  braking.stopping_distance(0.0, push, reaction, @deceleration())
+}
 
 fn Follower.room(self, reading: Reading) -> F64 {
   leader = @leader else return F64.infinity()
@@ -285,7 +322,8 @@ fn Follower.next_time_gap(self, reaction: F64, elapsed: Duration, is_stale: Bool
     speed: @response.motion().speed,
     reaction,
     descent: @response.descent(),
-    gap_noise: if @leader is some(leader) { leader.noise() } else { @settings.gap_noise },
+    tip: crest.tip(@settings, @response.drag()),
+    gap_noise: @gap_noise(),
     speed_noise: @response.noise(),
     silence: @leader?.silence else 0.0,
     ripple_margin: if @leader is some(leader) { leader.ripple.margin } else { 0.0 },
@@ -297,6 +335,14 @@ fn Follower.next_time_gap(self, reaction: F64, elapsed: Duration, is_stale: Bool
   } else {
     time_gaps.adapt(@command.time_gap, target, elapsed, is_stale)
   }
+}
+
+fn Follower.wanted_gap(self, time_gap: Duration, speed: F64, reaction: F64) -> F64 {
+  time_gaps.distance(@settings, time_gap, speed, @gap_noise(), @roll(reaction))
+}
+
+fn Follower.gap_noise(self) -> F64 {
+  if @leader is some(leader) { leader.noise() } else { @settings.gap_noise }
 }
 
 fn Follower.plan(self, time: Duration, time_gap: Duration, reaction: F64, room: F64) -> Plan {
@@ -315,7 +361,7 @@ fn Follower.plan(self, time: Duration, time_gap: Duration, reaction: F64, room: 
       leader: leader.motion(@settings, time),
       is_leader_parked: leader.seems_parked(@settings, time),
       gap: leader.gap(time),
-      wanted_gap: time_gaps.distance(@settings, time_gap, own.speed, leader.noise()),
+      wanted_gap: @wanted_gap(time_gap, own.speed, reaction),
       time_gap: time_gap.float_seconds(),
       lag: @response.lag(),
       drag: @response.drag(),
@@ -375,28 +421,54 @@ spec fn time_to_react(follower: Follower, interval: Duration) -> F64 {
 // Unless it brakes hard, it has room to go on at its speed until it could brake, and then to stop
 // down its steepest descent.
 spec fn can_react(follower: Follower, speed: F64, interval: Duration, command: Command) -> Bool {
-  settings = follower.settings
-  slowing = speed * speed / (2.0 * (settings.hard_braking - settings.steepest_descent))
-  if command.mode != :braking_hard and speed > 0.0 {
-    slowing + speed * time_to_react(follower, interval) <= command.room
-  }
+  if command.mode != :braking_hard { is_enough_to_react(follower, speed, interval, command.room) }
 }
 
-// The stopping distance allows for the new command, a drive that's still pushing harder, a downhill
-// slope, and the loss of any drag that moving hasn't tested.
+spec fn is_enough_to_react(follower: Follower, speed: F64, interval: Duration, room: F64) -> Bool {
+  settings = follower.settings
+  slowing = speed * speed / (2.0 * (settings.hard_braking - settings.steepest_descent))
+  if speed > 0.0 { slowing + speed * time_to_react(follower, interval) <= room }
+}
+
 spec fn predicts_its_stop(
   follower: Follower,
   speed: F64,
   interval: Duration,
   command: Command,
 ) -> Bool {
-  response = follower.response
-  push = max(response.drive(), command.acceleration) + (response.drag() + response.doubtful_drag())
-  time = time_to_react(follower, interval)
-  brakes = follower.settings.hard_braking
-  deceleration = max(brakes - max(response.drag(), 0.0), brakes / 10.0)
   if command.mode != :braking_hard {
-    braking.is_textbook_stop(command.stopping_distance, speed, push, time, deceleration)
+    is_its_stop(follower, command.acceleration, speed, interval, command.stopping_distance)
+  }
+}
+
+// The stopping distance allows for the new command, a drive that's still pushing harder, a downhill
+// slope, and the loss of any drag that moving hasn't tested. If a steepest descent is set, it
+// allows for the road tipping that far too, and may be shorter than that only at a crawl.
+spec fn is_its_stop(
+  follower: Follower,
+  command: F64,
+  speed: F64,
+  interval: Duration,
+  distance: F64,
+) -> Bool {
+  opaque
+
+  response = follower.response
+  settings = follower.settings
+  steepest = settings.steepest_descent
+  slope = response.drag() + response.doubtful_drag()
+  push = if steepest > 0.0 {
+    max(response.drive(), max(command, response.stated_drive)) + slope + max(steepest - slope, 0.0)
+  } else {
+    max(response.drive(), command) + slope
+  }
+
+  time = time_to_react(follower, interval)
+  brakes = settings.hard_braking
+  deceleration = max(brakes - max(response.drag(), steepest), brakes / 10.0)
+  is_past_a_crawl = speed > 4.0 * settings.speed_noise and speed >= steepest * response.cautious_lag
+  if steepest == 0.0 or is_past_a_crawl {
+    braking.is_textbook_stop(distance, speed, push, time, deceleration)
   }
 }
 

@@ -10,13 +10,18 @@ pub fn reaction_time(settings: Settings, elapsed: Duration, lag: F64) -> F64 {
 }
 
 // How fast hard braking slows the follower down. A downhill slope takes its share of the brakes,
-// but drag isn't counted on to help. The floor keeps distances finite when the estimate is wild.
+// whether it's been estimated or may lie ahead, but drag isn't counted on to help. The floor keeps
+// distances finite when the estimate is wild.
 pub fn deceleration(settings: Settings, drag: F64) -> F64 {
   claim if first_bad(settings) is none {
-    result.is_nan() or 1e-8 <= result <= settings.hard_braking
+    result.is_nan()
+      or 1e-8
+        <= result
+        <= settings.hard_braking - settings.steepest_descent
+        <= settings.hard_braking
   }
 
-  max(settings.hard_braking - max(drag, 0.0), settings.hard_braking / 10.0)
+  max(settings.hard_braking - max(drag, settings.steepest_descent), settings.hard_braking / 10.0)
 }
 
 // How far the follower goes if it keeps accelerating for its reaction time, and then slows down
@@ -147,6 +152,8 @@ pub proof fn less_room(
 
 expect deceleration(Settings {}, 1.5) == 6.5
 expect deceleration(Settings {}, -1.5) == 8.0
+expect deceleration(Settings { steepest_descent: 2.0 }, 1.5) == 6.0
+expect deceleration(Settings { steepest_descent: 2.0 }, 3.0) == 5.0
 expect deceleration(Settings {}, 99.0) == 0.8
 expect stopping_distance(20.0, 0.0, 0.5, 8.0) == 10.0 + 25.0
 expect stopping_distance(20.0, -3.0, 0.5, 8.0) == 10.0 + 25.0

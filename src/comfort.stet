@@ -1,4 +1,5 @@
 // Chooses the acceleration for ordinary driving.
+import ./crest
 import ./motion { Motion }
 import ./settings { Settings, first_bad }
 
@@ -73,7 +74,11 @@ fn to_follow(settings: Settings, scene: Scene) -> F64 {
   if not has_arrived { return acceleration }
 
   // The drag can't be checked at rest, so the brakes don't count on any help from it.
-  min(acceleration, -0.1 * settings.comfort_braking + min(scene.drag, 0.0))
+  hold = -0.1 * settings.comfort_braking + min(scene.drag, 0.0)
+
+  // Nor can a new slope be found at rest, so they hold against any that it may have stopped on.
+  unseen = if scene.is_at_rest { crest.tip(settings, max(scene.drag, 0.0)) } else { 0.0 }
+  min(acceleration, hold - unseen)
 }
 
 // How fast to close a gap that's too long, or (if negative) to reopen one that's too short. It's

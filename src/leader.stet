@@ -212,7 +212,7 @@ pub fn Leader.measure(edit self, settings: Settings, gap: Gap, time: Duration, o
   @sighting = Sighting {
     time: @measured_at,
     distance: min(@filter.mean[0] - 2.0 * @filter.spread(0) - @travelled, distance),
-    speed: @shown_speed(),
+    speed: @shown_speed(settings),
     speed_spread: @filter.spread(1),
   }
 }
@@ -226,8 +226,10 @@ pub fn Leader.note_silence(edit self, settings: Settings, time: Duration, elapse
 
 // The speed that the gaps have shown. A new leader's first guess stands for as long as noise could
 // explain them, by an allowance that fades to nothing as they become telling.
-fn Leader.shown_speed(self) -> F64 {
-  progress = (@measured_at - @first_measured_at).float_seconds() / telling_span.float_seconds()
+fn Leader.shown_speed(self, settings: Settings) -> F64 {
+  // Allowing for a crest uses up the spare room that would have absorbed a second gap's noise.
+  span = telling_span.float_seconds() * (1.0 + settings.steepest_descent / settings.hard_braking)
+  progress = (@measured_at - @first_measured_at).float_seconds() / span
   if progress >= 1.0 { return @filter.mean[1] }
   allowance = outlier_surprise * @filter.spread(1) * (1.0 - progress)
   min(@sighting.speed, @filter.mean[1] + allowance)

@@ -4,6 +4,7 @@
 // add a slowly changing acceleration. One model runs for each of a range of lags, and each is
 // believed according to how well it has predicted the speed. Unlike a filter that adjusts a single
 // lag, this can't be trapped by a wrong guess, and it stays unsure until the command has changed.
+import ./crest
 import ./kalman { Filter }
 import ./motion { Motion }
 import ./settings { Settings, longest_lag, shortest_lag }
@@ -23,6 +24,8 @@ pub type Response {
   // The drag that seemed to hold the vehicle when it last stood, as a positive number. It fades as
   // moving puts the estimate to the test.
   untested_drag: F64 = 0.0,
+  // What the drive is delivering if its lag is as the settings say, whatever has been learned.
+  pub readonly stated_drive: F64 = 0.0,
   // The drag, averaged over the last few seconds.
   lasting_drag: F64 = 0.0,
 }
@@ -121,9 +124,10 @@ pub fn Response.is_under_way(self, settings: Settings) -> Bool {
 }
 
 // The most that the vehicle could accelerate, from now until a command has taken effect.
-pub fn Response.greatest_push(self, command: F64) -> F64 {
-  max(@drive(), command) + (@drag() + @doubtful_drag())
-}
+pub fn Response.greatest_push(self, command: F64) -> F64 { max(@drive(), command) + @sure_drag() }
+
+// The drag that's left if all that's in doubt vanishes.
+pub fn Response.sure_drag(self) -> F64 { @drag() + @doubtful_drag() }
 
 // The standard deviation of the speed sensor's error.
 pub fn Response.noise(self) -> F64 { @filter.noise }
@@ -184,6 +188,11 @@ pub fn Response.update(edit self, settings: Settings, command: F64, seconds: F64
   @filter.mean = @average_state()
   @cautious_lag += (@longest_likely_lag() - @cautious_lag) * (1.0 - (-seconds / smoothing).exp())
   @lasting_drag += (@drag() - @lasting_drag) * (1.0 - (-seconds / hill_time).exp())
+
+  // A change of slope can pass for a short lag. So where the road tips, one isn't counted on.
+  stated_lag = settings.lag.float_seconds()
+  @stated_drive += (command - @stated_drive) * (1.0 - (-seconds / stated_lag).exp())
+  if crest.is_expected(settings) { @cautious_lag = max(@cautious_lag, stated_lag) }
 
   // The filter's errors shrink by about half of its speed gain at each step, so this outlasts them.
   @untested_drag *= 1.0 - speed_gain / 3.0

@@ -8,6 +8,8 @@ pub data Conditions {
   reaction: F64,
   // The push of a downhill slope, in m/s².
   descent: F64,
+  // How much a crest could add to the follower's acceleration, in m/s².
+  tip: F64,
   gap_noise: F64,
   speed_noise: F64,
   // The greatest age that the leader's gap has had lately.
@@ -30,7 +32,10 @@ pub fn wanted(settings: Settings, conditions: Conditions) -> F64 {
   usual_notice = braking.time_to_notice(settings, poor_noise * settings.gap_noise)
   deceleration = braking.deceleration(settings, conditions.descent)
   handicap = braking.handicap(settings, conditions.speed, deceleration)
-  needed = conditions.reaction + 1.5 * usual_notice + handicap
+
+  // What a crest adds to the speed during the reaction time takes time to lose again.
+  delay = conditions.reaction * (1.0 + conditions.tip / deceleration)
+  needed = delay + 1.5 * usual_notice + handicap
   least = needed / (1.0 - 0.7 * settings.comfort_braking / settings.hard_braking)
 
   // A low limit on jerk delays every response beyond the reaction time, and a follower that's
@@ -43,9 +48,18 @@ pub fn wanted(settings: Settings, conditions: Conditions) -> F64 {
   max(settings.min_time_gap.float_seconds(), max(least, ramp)) + poorness + conditions.ripple_margin
 }
 
-// The gap to leave. At rest no time gap can make up for noise, so the standstill gap grows instead.
-pub fn distance(settings: Settings, time_gap: Duration, speed: F64, gap_noise: F64) -> F64 {
-  at_rest = max(settings.standstill_gap, settings.standstill_gap / 2.0 + 6.0 * gap_noise)
+// The gap to leave. At rest no time gap can make up for noise, or for how far a crest could `roll`
+// a crawling follower. If the standstill gap isn't enough for those, it grows instead.
+pub fn distance(
+  settings: Settings,
+  time_gap: Duration,
+  speed: F64,
+  gap_noise: F64,
+  roll: F64,
+) -> F64 {
+  for_noise = settings.standstill_gap / 2.0 + 6.0 * gap_noise
+  for_crest = settings.standstill_gap / 4.0 + 2.0 * roll
+  at_rest = max(settings.standstill_gap, max(for_noise, for_crest))
   at_rest + time_gap.float_seconds() * max(speed, 0.0)
 }
 

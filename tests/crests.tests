@@ -10,7 +10,13 @@ test "a truck stops short of a leader that brakes as the road tips down" (seed: 
   expect run(edit line, 30s, -4.0).closest >= 0.5
 }
 
-test "a car does so at the top of a rise" (seed: u16) {
+test "noise in its second gap doesn't make that truck brake hard" {
+  settings = Settings { ..laden_truck, steepest_descent: 1.0 }
+  var line = as_stated(settings, 22.0, 90.0, each(16, 2981, 2992, 5743))
+  expect not run(edit line, 1s).has_braked_hard
+}
+
+test "a car stops short of one that brakes at the top of a rise" (seed: u16) {
   var line = as_stated(Settings { steepest_descent: 1.5 }, 28.0, 80.0, seed, slope: -0.9)
   expect not settle(edit line).has_braked_hard
   line.cars[0].vehicle.slope = 1.5
@@ -24,8 +30,12 @@ test "a car that allows for a crest still moves off, and stops at its standstill
   expect not run(edit line, 6s, 0.5).has_braked_hard
   expect line.cars[0].vehicle.position - start >= 0.2
   expect not run(edit line, 54s, 0.5, 10.0).has_braked_hard
-  expect not run(edit line, 60s, -1.0).has_braked_hard
-  expect line.cars[0].vehicle.speed == 0.0 and 1.5 <= line.gap(0) <= 2.5
+  expect not run(edit line, 40s, -1.0).has_braked_hard
+
+  // Noise can still nudge a follower that has stopped, so this looks for a stop at any step.
+  waiting = run(edit line, 30s)
+  expect waiting.slowest == 0.0 and not waiting.has_braked_hard
+  expect waiting.closest >= 1.5 and waiting.farthest <= 2.5
 }
 
 type Percent = Int where 0 <= it <= 100
@@ -110,4 +120,30 @@ test "allowing for a crest, it holds its cruise speed on a clear road" {
   var line = as_stated(Settings { steepest_descent: 4.0 }, 0.0, 1e5, 1, slope: each(-0.5, 0.0, 1.0))
   _ = run(edit line, 60s)
   expect line.cars[0].vehicle.speed.is_near(30.0, 0.1)
+}
+
+test "a waiting follower holds its brakes against a slope that it hasn't found" {
+  var line = as_stated(Settings { steepest_descent: 1.5 }, 0.0, 2.0, each(0..10))
+  _ = run(edit line, 5s)
+  line.cars[0].vehicle.slope = 1.5
+  expect run(edit line, 60s).closest > 1.8
+}
+
+test "it stops calmly for the steepest crests too, and further back only if one could roll it far" {
+  (usual, least, most) = each((Settings {}, 2.0, 2.8), (Settings { period: 500ms }, 5.0, 10.0))
+  var line = as_stated(Settings { ..usual, steepest_descent: 4.0 }, 0.0, 2.0, each(0..10))
+  for (duration, acceleration) in [(5s, 0.0), (60s, 0.5), (60s, -1.0)] {
+    expect not run(edit line, duration, acceleration, 8.0).has_braked_hard
+  }
+
+  expect least < line.gap(0) < most
+}
+
+test "a follower that was held fast stops in time, even if it's freed onto its steepest descent" {
+  settings = Settings { ..laden_truck, steepest_descent: 2.0 }
+  var line = as_stated(settings, 0.0, each(4.0, 6.0, 8.0, 10.0), each(0..5))
+  line.cars[0].vehicle.slope = -1e6
+  _ = run(edit line, 20s)
+  line.cars[0].vehicle.slope = settings.steepest_descent
+  expect run(edit line, 20s).closest >= 0.5
 }

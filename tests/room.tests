@@ -202,6 +202,13 @@ test "a parked vehicle with no radio gets hard braking at its second gap" {
   expect show(edit follower, 1, 20.0, 34.0).mode == :braking_hard
 }
 
+test "a parked vehicle takes the room away at its second gap, whatever the steepest descent" {
+  var follower = Follower.new(Settings { steepest_descent: each(0.0, 1.5, 4.0) })
+  speed = each(2.0, 10.0, 30.0)
+  _ = show(edit follower, 0, speed, 200.0)
+  expect show(edit follower, 1, speed, 200.0 - speed / 10.0).room < 200.0 - speed / 10.0 - 0.9
+}
+
 test "a message that the leader is slower takes room away, whether or not the leader is new" {
   tick = each(0, 3, 6, 600)
   var follower = following_for(tick)

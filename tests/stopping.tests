@@ -3,7 +3,7 @@ import following { Command, Settings }
 import random
 import ../demo/line { Line, Sensors }
 import ../demo/vehicle { Vehicle }
-import ./helpers { command_of, ordinary_sensors, run }
+import ./helpers { command_of, laden_truck, ordinary_sensors, run }
 
 // How far the vehicle goes if it obeys a command until the next step, and then brakes hard.
 fn true_stopping_distance(
@@ -75,16 +75,36 @@ test "a moving follower's stopping distance covers the road tipping down at any 
   settings = Settings { ..usual, steepest_descent: usual.hard_braking * F64(steepness + 1) / 202.0 }
   var line = downhill(settings, each(1, 29), -0.009 * F64(rise), Sensors {}, 1)
   for acceleration in [0.5, -1.0, 1.0, -2.0] {
-    for _ in 0..6s / line.period {
-      tipped = Vehicle { ..line.cars[0].vehicle, slope: settings.steepest_descent }
-      line.advance(acceleration)
-      command = command_of(line)
-      if tipped.speed > 0.2 {
-        distance = true_stopping_distance(tipped, settings, command, line.period)
-        expect command.stopping_distance >= distance
-      }
+    expect_to_cover_a_crest(edit line, 6s, acceleration)
+  }
+}
+
+fn expect_to_cover_a_crest(edit line: Line, duration: Duration, head_acceleration: F64) {
+  settings = line.cars[0].follower.settings
+  for _ in 0..duration / line.period {
+    tipped = Vehicle { ..line.cars[0].vehicle, slope: settings.steepest_descent }
+    line.advance(head_acceleration)
+    command = command_of(line)
+    if tipped.speed > 0.2 {
+      distance = true_stopping_distance(tipped, settings, command, line.period)
+      expect command.stopping_distance >= distance
     }
   }
+}
+
+// A tip can pass for a short lag, and can make a slow vehicle seem to have stopped.
+test "it still does once the road has tipped, and the leader brakes" (rise: Percent) {
+  usual = each(Settings {}, laden_truck, Settings { period: 500ms })
+  settings = Settings { ..usual, steepest_descent: usual.hard_braking / 2.0 }
+  var line = downhill(settings, each(1, 25), -0.006 * F64(rise), Sensors {}, 1)
+  line.cars[0].vehicle.slope = settings.steepest_descent
+  expect_to_cover_a_crest(edit line, each(0s, 1s, 8s), 0.0)
+  expect_to_cover_a_crest(edit line, 10s, -settings.leader_braking)
+}
+
+test "an estimated slope that's steeper than `steepest_descent` still counts" {
+  var line = downhill(Settings { steepest_descent: 0.5 }, each(5, 29), 1.5, Sensors {}, 1)
+  expect spare_distance(edit line, 0.0) >= 0.0
 }
 
 test "after a late step, the stopping distance allows for the next being as late" {
