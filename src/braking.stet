@@ -144,7 +144,6 @@ pub proof fn less_room(
   claim not (room(settings, position, speed) - reserve > most)
 
   rounding.larger_product(speed, fastest, speed.abs(), fastest)
-  prove not (speed * speed.abs() > fastest * fastest)
   prove not (speed * speed.abs() / twice > fastest * fastest / twice)
   prove not (position + speed * speed.abs() / twice > farthest + speed * speed.abs() / twice)
   prove not (position + speed * speed.abs() / twice > farthest + fastest * fastest / twice)
