@@ -6,6 +6,9 @@
    Ruling that out would change time gaps on the level, which are to stay as they are.
 2. Which gives way when rule 6 needs more than the standstill gap? The gap does. If a crest could
    roll a crawling follower too far, it stops further back. README.md has the figures.
+3. Is brief hard braking in 1 run of 5,000 acceptable, for a truck with a `steepest_descent` of 1
+   that settles from 90 m behind at 22 m/s? Until it has learned its lag, it wants more than its
+   maximum time gap of 4 s, and so has little room to spare for noise.
 
 ## Rules that must always hold
 1. Whenever my predicted stopping distance exceeds the room available, I brake hard, whatever the

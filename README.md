@@ -66,7 +66,7 @@ noise can't explain them, and never faster. So a quick sensor brakes hard at no 
 than one that gives ten gaps a second, and notices a parked vehicle as early. A first gap that's too
 near, or a message that it's slower, counts at once. The limit is that after 0.1 s, noise counts
 again. When a vehicle pulls in 32 m ahead of a car at 25 m/s, that sets off brief hard braking in
-up to 1 run of 100, and at 28 m in up to 14.
+about 1 run of 100 at ten gaps a second, and at 28 m in 14. Quicker sensors do better.
 
 If your sensor's gaps arrive late, give their `age`. The follower can't detect that delay, and 0.3 s
 of it is enough to make waves in a long line.
@@ -153,8 +153,9 @@ estimates, and whether those match the real world is only tested.
 - A new gap never places the leader further off than was measured. Without one, the leader stays
   where it was, and the follower's own travel is taken off.
 - The room counts on no more than the leader's estimated speed, less what braking could have hidden
-  in the noise. At first sight, that estimate is the follower's own speed. That later estimates
-  agree with the gaps is only tested.
+  in the noise. At first sight, that estimate is the follower's own speed, and it can stay above
+  the one in `leader_estimate()` until the gaps count in full. That later estimates agree with the
+  gaps is only tested.
 - A leader that reverses faster than noise explains takes room away, and so does a slower speed in a
   message that's believed. Which messages are believed is only tested.
 

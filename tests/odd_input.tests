@@ -49,6 +49,8 @@ const extreme_settings = [
   Settings {},
   Settings { gap_noise: 1e-6, speed_noise: 1e-6, cruise_speed: 1e6, leader_braking: 1e6, lag: 0s },
   Settings { gap_noise: 1e6, speed_noise: 1e6, comfort_braking: 1e-6, hard_braking: 1e-6, lag: 5s },
+  Settings { steepest_descent: 5e5, hard_braking: 1e6, lag: 0s },
+  Settings { steepest_descent: 5e-7, comfort_braking: 1e-6, hard_braking: 1e-6, lag: 5s },
 ]
 
 test "no readings make an estimate NaN or infinite, or jerk it outside an emergency" (
