@@ -61,12 +61,13 @@ Give each vehicle its own steady identifier if you can. With a constant, it can 
 to notice that a new leader is slower. With one that changes at every gap, the leader's speed is
 never learned, and the follower can hit a parked vehicle.
 
-Until a new leader's gaps span 0.1 s, the room takes it to be slower than the follower only as far as
-noise can't explain them, and never faster. So a quick sensor brakes hard at no more lane changes
+Until a new leader's gaps span 0.1 s, the room takes it to be slower than the follower only as far
+as noise can't explain them, and never faster. So a quick sensor brakes hard at no more lane changes
 than one that gives ten gaps a second, and notices a parked vehicle as early. A first gap that's too
-near, or a message that it's slower, counts at once. The limit is that after 0.1 s, noise counts
-again. When a vehicle pulls in 32 m ahead of a car at 25 m/s, that sets off brief hard braking in
-about 1 run of 100 at ten gaps a second, and at 28 m in 14. Quicker sensors do better.
+near, or a message that it's slower, counts at once. The limit is that after 0.1 s (up to 0.15 s
+with a `steepest_descent`), noise counts again. When a vehicle pulls in 32 m ahead of a car at 25
+m/s, that sets off brief hard braking in about 1 run of 100 at ten gaps a second, and at 28 m in 14.
+Quicker sensors do better.
 
 If your sensor's gaps arrive late, give their `age`. The follower can't detect that delay, and 0.3 s
 of it is enough to make waves in a long line.
