@@ -1,14 +1,7 @@
 # Notes
 
 ## Open questions about the spec
-1. Must a car that has settled on the level always have a time gap under 1.6 s? In about 1 run of
-   200, noise leaves it at up to 1.75 s for a while, through the estimated lag or the ripple margin.
-   Ruling that out would change time gaps on the level, which are to stay as they are.
-2. Which gives way when rule 6 needs more than the standstill gap? The gap does. If a crest could
-   roll a crawling follower too far, it stops further back. README.md has the figures.
-3. Is brief hard braking in 1 run of 5,000 acceptable, for a truck with a `steepest_descent` of 1
-   that settles from 90 m behind at 22 m/s? Until it has learned its lag, it wants more than its
-   maximum time gap of 4 s, and so has little room to spare for noise.
+None.
 
 ## Rules that must always hold
 1. Whenever my predicted stopping distance exceeds the room available, I brake hard, whatever the
@@ -28,8 +21,9 @@
 10. The minimum applies to the time gap that I aim for. A vehicle that cuts in can make the actual
     gap shorter, and I then reopen it.
 11. My room is the distance to the nearest place where my leader could stop, if it had braked as hard
-    as it can since I last measured it, less half of the standstill gap. Once I'm braking hard, I
-    hold back a further 0.25 s of travel, so that I don't stutter.
+    as it can since I last measured it, less half of the standstill gap. It's never more than the
+    distance to a stop. Once I'm braking hard, I hold back a further 0.25 s of travel, so that I
+    don't stutter.
 12. I take a leader that I've seen only once to match my speed, unless its message says that it's
     slower. So I don't brake hard at every lane change, but I brake for a parked vehicle with no
     radio one gap reading later. A sensor that gives more than ten gaps a second makes such needless
@@ -42,6 +36,16 @@
 16. While I'm moving, I keep the room to stop if the road tips down to my steepest descent at any
     moment, and a time gap at which that needs no hard braking in ordinary following. I still hold
     my speed and move off.
+17. I never pass a stop that I was given in time for hard braking, whatever my leader does or my gap
+    sensor reports. I wait without creeping over, and one that I've overrun still holds me.
+18. I take an optional stop at the first step when I can stop there within the comfort limits. It's
+    then a stop, until a reading gives no optional stop. Until then, it has no effect.
+19. Given a limit in time for comfortable braking, I keep to it, but for noise. Given it too late, I
+    meet it as soon as comfort allows. It never makes me brake hard, or raises my cruise speed.
+20. Limits and stops never add room, or weaken a rule about my leader. The most restrictive wins,
+    and all allow for lag, slope and my steepest descent.
+21. Limits and stops aren't leaders or gaps. They clear no estimates, and slowing for them isn't
+    amplifying a ripple. They don't make readings fresh, and still count while readings are stale.
 
 ## Other rules that a user would notice
 - While readings are stale, the follower brakes comfortably to a stop, even if the road was clear.

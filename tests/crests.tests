@@ -11,7 +11,7 @@ test "a truck stops short of a leader that brakes as the road tips down" (seed: 
 }
 
 // Seed 16 and the last three have a very noisy second gap. About one seed in 5,000, such as 5258,
-// does brake hard for one step. See the open question in NOTES.md.
+// does brake hard for one step, which the owner has accepted.
 test "that truck settles without braking hard" {
   seed = each(List.filled_by(200, i => i) + [2981, 2992, 5743])
   var line = as_stated(Settings { ..laden_truck, steepest_descent: 1.0 }, 22.0, 90.0, seed)

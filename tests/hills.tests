@@ -17,7 +17,7 @@ test "ten trucks make no wave down a hill" (seed: u16) {
   expect not seen.has_braked_hard and seen.slowest > 24.5
 }
 
-// About one seed in 200 leaves it up to 0.15 s wider. See the open question in NOTES.md.
+// About one seed in 200 leaves it up to 0.15 s wider, which the owner has accepted.
 test "a car keeps a short time gap on the level" {
   var line = as_stated(Settings {}, 25.0, 47.0, each(0..100))
   _ = settle(edit line)
