@@ -15,6 +15,7 @@ import ./src/reading as readings
 import ./src/response { Response }
 import ./src/ripple { Sample }
 import ./src/rounding
+import ./src/route { Demand, Own }
 import ./src/settings as setup
 import ./src/time_gap as time_gaps { Conditions }
 
@@ -36,7 +37,7 @@ pub data Command {
   // Whether the gap sensor's last report is older than the setting `stale_after`.
   is_stale: Bool,
   // How far the follower would go before it could stop, and how far it's safe to go. The room is
-  // infinite when there's no leader.
+  // infinite when there's no leader and no stop.
   stopping_distance: F64,
   room: F64,
 }
@@ -130,10 +131,11 @@ pub fn Follower.step(edit self, reading: Reading) -> Command fails BadReading {
   if reading.problem(@time) is some(problem) { fail problem }
   elapsed = if @time is some(last) { reading.time - last } else { @settings.period }
   @estimate_self(reading, elapsed)
+  demand = @demand(reading, elapsed)
   @estimate_leader(reading, elapsed)
 
   proof gap_caps_the_room(self, reading)
-  @command = @decide(reading, elapsed)
+  @command = @decide(reading, elapsed, demand)
   @time = reading.time
   @speed = reading.speed
   @command
@@ -220,7 +222,27 @@ fn Follower.measured_motion(self, reading: Reading) -> Motion {
   Motion { ..@response.motion(), speed: reading.speed }
 }
 
-fn Follower.decide(self, reading: Reading, elapsed: Duration) -> Command {
+// What the route asks for. It depends on the follower's own motion, and never on its leader.
+fn Follower.demand(self, reading: Reading, elapsed: Duration) -> Demand {
+  stop = reading.stop else return Demand {}
+  Demand { stop, for_stop: route.to_stop(@settings, @own(elapsed), stop) }
+}
+
+fn Follower.own(self, elapsed: Duration) -> Own {
+  reaction = @reaction(elapsed)
+  Own {
+    motion: @response.motion(),
+    is_at_rest: @response.is_at_rest(),
+    speed_noise: @response.noise(),
+    lag: @response.lag(),
+    reaction,
+    drag: @response.drag(),
+    descent: @response.descent(),
+    roll: @roll(reaction),
+  }
+}
+
+fn Follower.decide(self, reading: Reading, elapsed: Duration, demand: Demand) -> Command {
   require elapsed > 0s
 
   claim obeys_limits(@settings, result)
@@ -238,11 +260,11 @@ fn Follower.decide(self, reading: Reading, elapsed: Duration) -> Command {
   is_stale = @is_stale(reading.time)
   time_gap = @next_time_gap(reaction, elapsed, is_stale)
 
-  room = @room(reading)
+  room = @room(reading, demand.stop)
   plan = if is_stale {
     Plan { acceleration: -@settings.comfort_braking, mode: :reopening }
   } else {
-    @plan(reading.time, time_gap, reaction, room)
+    @plan(reading.time, time_gap, reaction, room, demand)
   }
 
   // A blind follower stops accelerating at once, however that jerks.
@@ -301,10 +323,19 @@ fn Follower.roll(self, reaction: F64) -> F64 {
   braking.stopping_distance(0.0, push, reaction, @deceleration())
 }
 
-fn Follower.room(self, reading: Reading) -> F64 {
-  leader = @leader else return F64.infinity()
-  room = leader.room(@settings, reading.time)
-  if @command.mode is :braking_hard { room - braking.release_reserve(reading.speed) } else { room }
+fn Follower.room(self, reading: Reading, stop: F64?) -> F64 {
+  var room = if @leader is some(leader) {
+    leader.room(@settings, reading.time)
+  } else {
+    F64.infinity()
+  }
+
+  is_braking_hard = @command.mode is :braking_hard
+  if stop is some(distance) {
+    room = min(room, braking.room_before(@settings, distance, reading.speed, is_braking_hard))
+  }
+
+  if is_braking_hard { room - braking.release_reserve(reading.speed) } else { room }
 }
 
 fn Follower.is_stale(self, time: Duration) -> Bool {
@@ -345,7 +376,14 @@ fn Follower.gap_noise(self) -> F64 {
   if @leader is some(leader) { leader.noise() } else { @settings.gap_noise }
 }
 
-fn Follower.plan(self, time: Duration, time_gap: Duration, reaction: F64, room: F64) -> Plan {
+fn Follower.plan(
+  self,
+  time: Duration,
+  time_gap: Duration,
+  reaction: F64,
+  room: F64,
+  demand: Demand,
+) -> Plan {
   claim result.mode != :braking_hard
 
   own = @response.motion()
@@ -372,6 +410,7 @@ fn Follower.plan(self, time: Duration, time_gap: Duration, reaction: F64, room: 
     plan = comfort.behind_leader(@settings, scene, @command.mode)
   }
 
+  plan = demand.before_stop(@settings, plan, @command.mode is :cruising)
   Plan { ..plan, acceleration: @against_drag(plan.acceleration, reaction, room) }
 }
 
@@ -496,17 +535,29 @@ spec fn follows_the_gaps(
   }
 }
 
-// The room ends where the leader would stop from that place, less the reserves.
+// The room ends where the leader would stop from that place, or at a stop if that's nearer, less
+// the reserves.
 spec fn knows_its_room(follower: Follower, last_mode: Mode, reading: Reading, room: F64) -> Bool {
-  leader = follower.leader else return room == F64.infinity()
-  settings = follower.settings
-  speed = leader.sure_speed(settings, reading.time)
-  slowing = speed * speed.abs() / (2.0 * max(settings.leader_braking, settings.hard_braking))
-  usual = leader.sighting.distance + slowing - settings.standstill_gap / 2.0
+  behind = room_behind_leader(follower, reading.time)
+  stop = reading.stop else F64.infinity()
+  quarter = follower.settings.standstill_gap / 4.0
+  travel = 0.25 * max(reading.speed, 0.0)
   identical(
     room,
-    if last_mode is :braking_hard { usual - 0.25 * max(reading.speed, 0.0) } else { usual },
+    if last_mode is :braking_hard {
+      min(behind, stop - quarter) - travel
+    } else {
+      min(behind, stop - min(quarter, travel))
+    },
   )
+}
+
+spec fn room_behind_leader(follower: Follower, time: Duration) -> F64 {
+  leader = follower.leader else return F64.infinity()
+  settings = follower.settings
+  speed = leader.sure_speed(settings, time)
+  slowing = speed * speed.abs() / (2.0 * max(settings.leader_braking, settings.hard_braking))
+  leader.sighting.distance + slowing - settings.standstill_gap / 2.0
 }
 
 // However the doubts are worked out, a new gap caps the room: the leader can't stop any further off
@@ -592,6 +643,7 @@ spec fn is_acceptable(reading: Reading, last_time: Duration?) -> Bool {
   (if last_time is some(last) { reading.time > last })
     and reading.speed.abs() <= 1e6
     and (if reading.ahead is :gap(gap) { gap.distance.abs() <= 1e6 and gap.age >= 0s })
+    and (if reading.stop is some(distance) { distance.abs() <= 1e6 })
 }
 
 // The step from a leader that's placed no further off than the gap, to `respects_the_gap`.
@@ -601,7 +653,7 @@ proof fn gap_caps_the_room(follower: Follower, reading: Reading) {
   claim if reading.ahead is :gap(gap)
       and follower.leader is some(leader)
       and not (leader.sighting.distance > gap.distance) {
-    not (follower.room(reading) > most_room(follower.settings, gap, leader))
+    not (follower.room(reading, none) > most_room(follower.settings, gap, leader))
   }
 
   :gap(gap) = reading.ahead else return

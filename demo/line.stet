@@ -13,6 +13,9 @@ pub data Sensors {
   has_radio: Bool = false,
 }
 
+// What the route asks of every car. These are fixed places, on the same scale as their positions.
+pub data Route { stop: F64? = none }
+
 pub data Car { vehicle: Vehicle, follower: Follower, command: Command? = none }
 
 // Vehicles have no length here, so a gap is the difference between two positions.
@@ -20,7 +23,10 @@ pub data Line {
   head: Vehicle,
   // This identifies the head, and the cars' identifiers count up from 1.
   head_id: Int = 0,
+  // Without the head, the first car has a clear road.
+  has_head: Bool = true,
   cars: List<Car>,
+  route: Route = Route {},
   period: Duration,
   sensors: Sensors = Sensors {},
   time: Duration = 0s,
@@ -58,14 +64,28 @@ fn Line.sense(edit self, car: Int) -> Reading {
   leader = if car == 0 { @head_id } else { car }
   distance = @gap(car) + @sensors.gap_noise * @rng.normal()
   speed = @cars[car].vehicle.speed + @sensors.speed_noise * @rng.normal()
-  ahead: Ahead = if @rng.chance(@sensors.loss) { :unknown } else { :gap(Gap { leader, distance }) }
+  ahead: Ahead = if @rng.chance(@sensors.loss) {
+    :unknown
+  } else if car == 0 and not @has_head {
+    :clear
+  } else {
+    :gap(Gap { leader, distance })
+  }
+
   message = Message {
     sender: leader,
     speed: @leader_of(car).speed,
     acceleration: @leader_of(car).acceleration(),
   }
 
-  Reading { time: @time, speed, ahead, message: if @sensors.has_radio { message } else { none } }
+  front = @cars[car].vehicle.position
+  Reading {
+    time: @time,
+    speed,
+    ahead,
+    message: if @sensors.has_radio { message } else { none },
+    stop: @route.stop.map(place => place - front),
+  }
 }
 
 fn Line.leader_of(self, car: Int) -> Vehicle {

@@ -98,6 +98,14 @@ pub fn room(settings: Settings, position: F64, leader_speed: F64) -> F64 {
 // The room that's held back once hard braking has begun, so that it doesn't stutter on and off.
 pub fn release_reserve(speed: F64) -> F64 { 0.25 * max(speed, 0.0) }
 
+// How far the follower can go before a line that's this far off. A moving one keeps a little in
+// reserve for noise. So does one that has braked hard, so that it holds on if it ends up close to
+// the line. Otherwise a slope that's too steep for comfortable braking would inch it over.
+pub fn room_before(settings: Settings, distance: F64, speed: F64, is_braking_hard: Bool) -> F64 {
+  most = settings.standstill_gap / 4.0
+  distance - if is_braking_hard { most } else { min(most, release_reserve(speed)) }
+}
+
 // How long a leader's hard braking stays hidden in the gap's noise, in seconds. It shows once the
 // leader has fallen back by two standard deviations.
 pub fn time_to_notice(settings: Settings, gap_noise: F64) -> F64 {

@@ -6,7 +6,7 @@ import ./settings { Settings, first_bad }
 pub type Mode =
   // Nothing ahead holds the follower back from its cruise speed.
   | cruising
-  // It's keeping the time gap, or closing in on it.
+  // It's keeping the time gap or closing in on it, or it's held back by a stop.
   | following
   // It's dropping back within the comfort limits, as the gap is short or the readings are stale.
   | reopening

@@ -8,6 +8,8 @@ pub data Reading {
   speed: F64,
   ahead: Ahead,
   message: Message? = none,
+  // The distance from the follower's front to a line that it mustn't pass, such as a red light.
+  stop: F64? = none,
 }
 
 // What the gap sensor reports.
@@ -43,7 +45,7 @@ pub fn Message.is_garbled(self) -> Bool {
 }
 
 // Says which part of a reading was refused.
-pub type BadReading = time | speed | gap
+pub type BadReading = time | speed | gap | stop
 
 pub BadReading is Shown {
   fn text(self) -> Text {
@@ -51,6 +53,7 @@ pub BadReading is Shown {
       :time => "the reading's time isn't later than the last one's"
       :speed => "the reading's speed is out of range"
       :gap => "the gap's distance or age is out of range"
+      :stop => "the stop's distance is out of range"
     }
   }
 }
@@ -59,6 +62,7 @@ pub fn Reading.problem(self, last_time: Duration?) -> BadReading? {
   if last_time is some(last) and @time <= last { return :time }
   if not is_in_range(@speed) { return :speed }
   if @ahead is :gap(gap) and not (is_in_range(gap.distance) and gap.age >= 0s) { return :gap }
+  if @stop is some(distance) and not is_in_range(distance) { return :stop }
   none
 }
 
@@ -68,3 +72,4 @@ fn is_in_range(number: F64) -> Bool { -largest <= number <= largest }
 expect "{BadReading.time}" == "the reading's time isn't later than the last one's"
 expect "{BadReading.speed}" == "the reading's speed is out of range"
 expect "{BadReading.gap}" == "the gap's distance or age is out of range"
+expect "{BadReading.stop}" == "the stop's distance is out of range"

@@ -39,6 +39,36 @@ pub fn as_stated(
   line
 }
 
+// One follower that has held this cruise speed on a clear road for 20 s.
+pub fn cruising(settings: Settings, cruise_speed: F64, seed: Int, slope: F64 = 0.0) -> Line {
+  var line = as_stated(Settings { ..settings, cruise_speed }, cruise_speed, 0.0, seed, slope)
+  line.has_head = false
+  _ = run(edit line, 20s)
+  line
+}
+
+// Vehicles that differ in each of the ways that matter for slowing down in time.
+pub const fleet = [
+  Settings {},
+  laden_truck,
+  Settings { ..Settings.cart(), period: 50ms },
+  Settings { lag: 0s },
+  Settings { period: 500ms },
+  Settings { comfort_jerk: 0.5 },
+  Settings { hard_braking: 3.0 },
+]
+
+// The first car's vehicle.
+pub fn vehicle_of(line: Line) -> Vehicle { line.cars[0].vehicle }
+
+// The place that's this far ahead of the first car.
+pub fn ahead_by(line: Line, distance: F64) -> F64 { vehicle_of(line).position + distance }
+
+// Whether the first car is at rest, and no more than `most` short of a place.
+pub fn rests_before(line: Line, place: F64, most: F64) -> Bool {
+  vehicle_of(line).speed == 0.0 and 0.0 <= place - vehicle_of(line).position <= most
+}
+
 // The first car's last command.
 pub fn command_of(line: Line) -> Command { line.cars[0].command else panic("the line has run") }
 

@@ -2,7 +2,7 @@ import following { Ahead, Command, Reading, Settings }
 import random
 import ../demo/line { Line, Sensors }
 import ../demo/vehicle { Vehicle }
-import ./helpers { command_of, ordinary_sensors, run }
+import ./helpers { command_of, ordinary_sensors, run, vehicle_of }
 
 // A kind of vehicle, with its true lag.
 data Kind { settings: Settings, lag: F64 }
@@ -38,8 +38,6 @@ fn step_alone(edit line: Line, ahead: Ahead) -> Command {
   line.time += line.period
   command
 }
-
-fn vehicle_of(line: Line) -> Vehicle { line.cars[0].vehicle }
 
 // No drive can move a vehicle against this slope.
 const held_fast = -1e6

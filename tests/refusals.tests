@@ -1,0 +1,31 @@
+// Readings whose limits or stops are out of range.
+import following { BadReading, Follower, Reading }
+
+const usual = Reading { time: 1s, speed: 14.0, ahead: :clear }
+
+fn expect_refused(reading: Reading, part: BadReading) {
+  var follower = Follower.new()
+  _ = follower.step(Reading { ..usual, time: 900ms })
+  var untold = copy follower
+  refusal: BadReading? = {
+    _ = follower.step(reading)
+    none
+  } catch e {
+    e
+  }
+
+  expect refusal == part
+  expect follower.step(usual) == untold.step(usual)
+}
+
+const bad_distances = [F64.nan(), 2e6, -1_000_000.001, F64.infinity()]
+
+test "a stop that's out of range is refused, and changes nothing" {
+  expect_refused(Reading { ..usual, stop: each(bad_distances) }, :stop)
+}
+
+test "the ends of the ranges are accepted" {
+  var follower = Follower.new()
+  distance = each(-1e6, 1e6)
+  expect follower.step(Reading { ..usual, stop: distance }) succeeds
+}
