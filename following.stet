@@ -40,6 +40,8 @@ pub data Command {
   // infinite when there's no leader and no stop.
   stopping_distance: F64,
   room: F64,
+  // Whether the reading's optional stop now counts as a stop.
+  has_taken_optional_stop: Bool = false,
 }
 
 // What's estimated about the leader, as of the last step.
@@ -109,9 +111,7 @@ pub fn Follower.step(edit self, reading: Reading) -> Command fails BadReading {
   claim if succeeds { predicts_its_stop(self, reading.speed, interval, result) }
 
   claim if succeeds { follows_the_gaps(old self, self, reading, interval) }
-  claim if succeeds {
-    knows_its_room(self, old @command.mode, reading, result.room)
-  }
+  claim if succeeds { knows_its_room(self, old @command.mode, reading, result) }
 
   claim if succeeds { respects_the_gap(old self, self, reading, result.room) }
 
@@ -224,8 +224,30 @@ fn Follower.measured_motion(self, reading: Reading) -> Motion {
 
 // What the route asks for. It depends on the follower's own motion, and never on its leader.
 fn Follower.demand(self, reading: Reading, elapsed: Duration) -> Demand {
-  stop = reading.stop else return Demand {}
-  Demand { stop, for_stop: route.to_stop(@settings, @own(elapsed), stop) }
+  var demand = Demand { stop: reading.stop }
+  if reading.optional_stop is some(distance)
+      and (@command.has_taken_optional_stop or @can_take(distance, reading.speed, elapsed)) {
+    demand.has_taken_optional_stop = true
+    demand.stop = min(reading.stop else distance, distance)
+  }
+
+  if demand.stop is some(distance) {
+    demand.for_stop = route.to_stop(@settings, @own(elapsed), distance)
+  }
+
+  demand
+}
+
+// Whether it could stop at a line within the comfort limits, starting at this step.
+fn Follower.can_take(self, distance: F64, speed: F64, elapsed: Duration) -> Bool {
+  own = @own(elapsed)
+  command = max(@command.acceleration, -@settings.comfort_braking)
+  push = @greatest_push(command, speed, own.reaction)
+  needed = max(
+    route.comfortable_distance(@settings, own, command, push),
+    braking.stopping_distance(speed, push, own.reaction, @deceleration()),
+  )
+  needed <= braking.room_before(@settings, distance, speed, @command.mode is :braking_hard)
 }
 
 fn Follower.own(self, elapsed: Duration) -> Own {
@@ -235,10 +257,13 @@ fn Follower.own(self, elapsed: Duration) -> Own {
     is_at_rest: @response.is_at_rest(),
     speed_noise: @response.noise(),
     lag: @response.lag(),
+    cautious_lag: @response.cautious_lag,
     reaction,
     drag: @response.drag(),
+    drag_spread: @response.drag_spread(),
     descent: @response.descent(),
     roll: @roll(reaction),
+    stopping_distance: @command.stopping_distance,
   }
 }
 
@@ -249,7 +274,7 @@ fn Follower.decide(self, reading: Reading, elapsed: Duration, demand: Demand) ->
   claim result.mode == :braking_hard or can_stop(@settings, reading.speed, result.room)
   claim can_react(self, reading.speed, elapsed, result)
   claim predicts_its_stop(self, reading.speed, elapsed, result)
-  claim knows_its_room(self, @command.mode, reading, result.room)
+  claim knows_its_room(self, @command.mode, reading, result)
   claim @settings.min_time_gap <= result.time_gap <= @settings.max_time_gap
   claim result.is_stale == @is_stale(reading.time)
   claim if result.is_stale and @time is not none { result.time_gap >= @command.time_gap }
@@ -272,7 +297,16 @@ fn Follower.decide(self, reading: Reading, elapsed: Duration, demand: Demand) ->
   acceleration = comfort.limit(@settings, previous, plan.acceleration, elapsed)
 
   stopping_distance = @stopping_distance(acceleration, reading.speed, elapsed)
-  command = Command { acceleration, mode: plan.mode, time_gap, is_stale, stopping_distance, room }
+  command = Command {
+    acceleration,
+    mode: plan.mode,
+    time_gap,
+    is_stale,
+    stopping_distance,
+    room,
+    has_taken_optional_stop: demand.has_taken_optional_stop,
+  }
+
   if stopping_distance <= room { return command }
   Command { ..command, acceleration: -@settings.hard_braking, mode: :braking_hard }
 }
@@ -537,19 +571,30 @@ spec fn follows_the_gaps(
 
 // The room ends where the leader would stop from that place, or at a stop if that's nearer, less
 // the reserves.
-spec fn knows_its_room(follower: Follower, last_mode: Mode, reading: Reading, room: F64) -> Bool {
+spec fn knows_its_room(
+  follower: Follower,
+  last_mode: Mode,
+  reading: Reading,
+  command: Command,
+) -> Bool {
   behind = room_behind_leader(follower, reading.time)
-  stop = reading.stop else F64.infinity()
+  stop = nearest_stop(reading, command.has_taken_optional_stop)
   quarter = follower.settings.standstill_gap / 4.0
   travel = 0.25 * max(reading.speed, 0.0)
   identical(
-    room,
+    command.room,
     if last_mode is :braking_hard {
       min(behind, stop - quarter) - travel
     } else {
       min(behind, stop - min(quarter, travel))
     },
   )
+}
+
+// An optional stop counts only once it's been taken.
+spec fn nearest_stop(reading: Reading, is_taken: Bool) -> F64 {
+  stop = reading.stop else F64.infinity()
+  if is_taken and reading.optional_stop is some(distance) { min(stop, distance) } else { stop }
 }
 
 spec fn room_behind_leader(follower: Follower, time: Duration) -> F64 {
@@ -644,6 +689,7 @@ spec fn is_acceptable(reading: Reading, last_time: Duration?) -> Bool {
     and reading.speed.abs() <= 1e6
     and (if reading.ahead is :gap(gap) { gap.distance.abs() <= 1e6 and gap.age >= 0s })
     and (if reading.stop is some(distance) { distance.abs() <= 1e6 })
+    and (if reading.optional_stop is some(distance) { distance.abs() <= 1e6 })
 }
 
 // The step from a leader that's placed no further off than the gap, to `respects_the_gap`.

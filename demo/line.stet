@@ -14,7 +14,7 @@ pub data Sensors {
 }
 
 // What the route asks of every car. These are fixed places, on the same scale as their positions.
-pub data Route { stop: F64? = none }
+pub data Route { stop: F64? = none, optional_stop: F64? = none }
 
 pub data Car { vehicle: Vehicle, follower: Follower, command: Command? = none }
 
@@ -85,6 +85,7 @@ fn Line.sense(edit self, car: Int) -> Reading {
     ahead,
     message: if @sensors.has_radio { message } else { none },
     stop: @route.stop.map(place => place - front),
+    optional_stop: @route.optional_stop.map(place => place - front),
   }
 }
 

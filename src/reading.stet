@@ -10,6 +10,8 @@ pub data Reading {
   message: Message? = none,
   // The distance from the follower's front to a line that it mustn't pass, such as a red light.
   stop: F64? = none,
+  // The distance to a line to stop at only if that can be done comfortably, such as an amber light.
+  optional_stop: F64? = none,
 }
 
 // What the gap sensor reports.
@@ -45,7 +47,7 @@ pub fn Message.is_garbled(self) -> Bool {
 }
 
 // Says which part of a reading was refused.
-pub type BadReading = time | speed | gap | stop
+pub type BadReading = time | speed | gap | stop | optional_stop
 
 pub BadReading is Shown {
   fn text(self) -> Text {
@@ -54,6 +56,7 @@ pub BadReading is Shown {
       :speed => "the reading's speed is out of range"
       :gap => "the gap's distance or age is out of range"
       :stop => "the stop's distance is out of range"
+      :optional_stop => "the optional stop's distance is out of range"
     }
   }
 }
@@ -63,6 +66,7 @@ pub fn Reading.problem(self, last_time: Duration?) -> BadReading? {
   if not is_in_range(@speed) { return :speed }
   if @ahead is :gap(gap) and not (is_in_range(gap.distance) and gap.age >= 0s) { return :gap }
   if @stop is some(distance) and not is_in_range(distance) { return :stop }
+  if @optional_stop is some(distance) and not is_in_range(distance) { return :optional_stop }
   none
 }
 
@@ -73,3 +77,4 @@ expect "{BadReading.time}" == "the reading's time isn't later than the last one'
 expect "{BadReading.speed}" == "the reading's speed is out of range"
 expect "{BadReading.gap}" == "the gap's distance or age is out of range"
 expect "{BadReading.stop}" == "the stop's distance is out of range"
+expect "{BadReading.optional_stop}" == "the optional stop's distance is out of range"

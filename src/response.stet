@@ -110,9 +110,12 @@ pub fn Response.drive(self) -> F64 { @average(model => model.drive) }
 // The acceleration that nobody commanded. It's negative uphill.
 pub fn Response.drag(self) -> F64 { @filter.mean[1] }
 
+// The standard deviation of that estimate's error.
+pub fn Response.drag_spread(self) -> F64 { @filter.spread(1) }
+
 // The push of the hill that it's going down, as far as that stands out from the noise. It's zero on
 // the level and uphill.
-pub fn Response.descent(self) -> F64 { max(@lasting_drag - 2.0 * @filter.spread(1), 0.0) }
+pub fn Response.descent(self) -> F64 { max(@lasting_drag - 2.0 * @drag_spread(), 0.0) }
 
 // How much of the drag could vanish at any moment, as a positive number. Standing shows only that
 // something holds the vehicle, which may be about to let go.

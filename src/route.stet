@@ -1,4 +1,5 @@
 // Chooses the acceleration for what the route asks of the follower, whatever its leader does.
+import ./braking
 import ./comfort { Plan }
 import ./crest
 import ./motion { Motion }
@@ -10,16 +11,21 @@ pub data Own {
   is_at_rest: Bool,
   speed_noise: F64,
   lag: F64,
+  cautious_lag: F64,
   reaction: F64,
   drag: F64,
+  drag_spread: F64,
   descent: F64,
   // How far a crest could take it if it were barely moving.
   roll: F64,
+  // What its last command reported.
+  stopping_distance: F64,
 }
 
 // What one reading's stops ask for.
 pub data Demand {
-  // The distance to the stop.
+  has_taken_optional_stop: Bool = false,
+  // The distance to the nearest stop that counts.
   stop: F64? = none,
   // The most acceleration that it allows.
   for_stop: F64 = F64.infinity(),
@@ -40,12 +46,43 @@ pub fn to_stop(settings: Settings, own: Own, distance: F64) -> F64 {
   near = 1.25 * short
 
   // No slope can be found at rest, and nothing has to be followed, so the brakes stay fully on.
-  if own.is_at_rest and distance <= max(near, settings.standstill_gap) {
+  // They also come fully on before hard braking is needed, as it soon can be after a crest.
+  is_waiting = own.is_at_rest and distance <= max(near, settings.standstill_gap)
+  if is_waiting or own.stopping_distance > 0.7 * distance {
     return -settings.comfort_braking + min(own.drag, 0.0)
   }
 
   acceleration = to_slow(settings, own, 0.0, distance - short)
   if distance <= near { min(acceleration, -0.1 * settings.comfort_braking) } else { acceleration }
+}
+
+// How far the follower needs in order to stop within the comfort limits, and never set off hard
+// braking on the way. Its last command was `command`, and it could be accelerating by `push` until
+// that changes.
+pub fn comfortable_distance(settings: Settings, own: Own, command: F64, push: F64) -> F64 {
+  // Like hard braking, this counts on no help from drag. A steepest descent that would take all of
+  // the comfortable braking is left a tenth, but a slope that it's really on isn't.
+  for_crest =
+    max(settings.comfort_braking - settings.steepest_descent, settings.comfort_braking / 10.0)
+  slope = own.drag + min(own.descent, 2.0 * own.drag_spread)
+  comfortable = min(settings.comfort_braking - slope, for_crest)
+  if comfortable <= 0.0 { return F64.infinity() }
+
+  ramp = max(command + settings.comfort_braking, 0.0) / settings.comfort_jerk
+  delay = own.cautious_lag + ramp / 2.0
+  now = Motion {
+    speed: max(own.motion.speed, 0.0) + 2.0 * own.speed_noise,
+    acceleration: max(push, -comfortable),
+  }
+
+  speed = now.after(delay).speed
+
+  // Hard braking has a reaction time of its own, and comes nearest to being needed at this speed.
+  hard = braking.deceleration(settings, slope)
+  tightest = min(speed, own.reaction / max(1.0 / comfortable - 1.0 / hard, 0.0))
+  slowing = (speed * speed - tightest * tightest) / (2.0 * comfortable)
+  last = braking.stopping_distance(tightest, 0.0, own.reaction, hard)
+  now.distance_in_next(delay) + slowing + last
 }
 
 // How far short of a line to aim, so that coming to rest doesn't set off hard braking. That takes
@@ -60,19 +97,19 @@ fn shortfall(settings: Settings, own: Own) -> F64 {
 // The acceleration that keeps to a curve of gentle braking, which is down to `speed` a little
 // before `distance`. Far below that curve, it's more than the follower would ever ask for.
 fn to_slow(settings: Settings, own: Own, speed: F64, distance: F64) -> F64 {
-  braking = gentle_braking(settings, own)
+  rate = gentle_braking(settings, own)
 
   // Where it will be once the brakes could have come on that far.
-  ramp = max(own.motion.acceleration + braking, 0.0) / settings.comfort_jerk
+  ramp = max(own.motion.acceleration + rate, 0.0) / settings.comfort_jerk
   delay = own.lag + ramp / 2.0
   coming = own.motion.after(delay).speed
   left = distance - own.motion.distance_in_next(delay)
 
   // The curve leaves some seconds of travel in hand, which keeps it clear of hard braking.
   tip = crest.tip(settings, own.drag)
-  knee = braking * own.reaction * (1.5 + 2.0 * tip / settings.hard_braking)
-  allowed = max(knee * knee + speed * speed + 2.0 * braking * left, 0.0).sqrt() - knee
-  (allowed - coming) / max(1.0, own.reaction) - braking * coming / (max(allowed, 0.0) + knee)
+  knee = rate * own.reaction * (1.5 + 2.0 * tip / settings.hard_braking)
+  allowed = max(knee * knee + speed * speed + 2.0 * rate * left, 0.0).sqrt() - knee
+  (allowed - coming) / max(1.0, own.reaction) - rate * coming / (max(allowed, 0.0) + knee)
 }
 
 // The braking to plan on. It's half of what the slope leaves of the comfortable braking, as behind

@@ -58,6 +58,16 @@ pub const fleet = [
   Settings { hard_braking: 3.0 },
 ]
 
+// A percentage of the cruise speed.
+pub type Pace = Int where 5 <= it <= 100
+pub type Percent = Int where 0 <= it <= 100
+
+// From the steepest rise that a follower is sure to climb, to half of its comfortable braking.
+pub fn slope_at(settings: Settings, tilt: Percent) -> F64 {
+  rise = -0.6 * settings.comfort_acceleration
+  rise + (0.5 * settings.comfort_braking - rise) * F64(tilt) / 100.0
+}
+
 // The first car's vehicle.
 pub fn vehicle_of(line: Line) -> Vehicle { line.cars[0].vehicle }
 

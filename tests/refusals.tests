@@ -24,8 +24,12 @@ test "a stop that's out of range is refused, and changes nothing" {
   expect_refused(Reading { ..usual, stop: each(bad_distances) }, :stop)
 }
 
+test "so is an optional stop, and a good stop beside it has no effect either" {
+  expect_refused(Reading { ..usual, stop: 5.0, optional_stop: each(bad_distances) }, :optional_stop)
+}
+
 test "the ends of the ranges are accepted" {
   var follower = Follower.new()
   distance = each(-1e6, 1e6)
-  expect follower.step(Reading { ..usual, stop: distance }) succeeds
+  expect follower.step(Reading { ..usual, stop: distance, optional_stop: distance }) succeeds
 }

@@ -3,11 +3,9 @@ import following { Follower, Gap, Reading, Settings }
 import math { tau }
 import ../demo/line { Line }
 import ./helpers {
-  ahead_by, as_stated, command_of, cruising, fleet, rests_before, run, swing, vehicle_of,
+  Pace, Percent, ahead_by, as_stated, command_of, cruising, fleet, rests_before, run, slope_at,
+  swing, vehicle_of,
 }
-
-type Pace = Int where 5 <= it <= 100
-type Percent = Int where 0 <= it <= 100
 
 // Puts a stop this far ahead of the first car, and returns its place.
 fn give_stop(edit line: Line, distance: F64) -> F64 {
@@ -75,12 +73,6 @@ test "ten cars queue at a red light, and leave when it turns green" (seed: u16) 
 
   line.route.stop = none
   expect not run(edit line, 25s).has_braked_hard and line.cars[9].vehicle.position > place
-}
-
-// From the steepest rise that a follower is sure to climb, to half of its comfortable braking.
-fn slope_at(settings: Settings, tilt: Percent) -> F64 {
-  rise = -0.6 * settings.comfort_acceleration
-  rise + (0.5 * settings.comfort_braking - rise) * F64(tilt) / 100.0
 }
 
 test "given a stop early, any vehicle stops comfortably and waits, on any slope" (
