@@ -25,6 +25,7 @@ pub type Reading = readings.Reading
 pub type Ahead = readings.Ahead
 pub type Gap = readings.Gap
 pub type Message = readings.Message
+pub type Limit = readings.Limit
 pub type BadReading = readings.BadReading
 pub type Mode = comfort.Mode
 
@@ -225,6 +226,10 @@ fn Follower.measured_motion(self, reading: Reading) -> Motion {
 // What the route asks for. It depends on the follower's own motion, and never on its leader.
 fn Follower.demand(self, reading: Reading, elapsed: Duration) -> Demand {
   var demand = Demand { stop: reading.stop }
+  if not reading.limits.is_empty() {
+    demand.for_limits = route.to_keep(@settings, @own(elapsed), reading.limits)
+  }
+
   if reading.optional_stop is some(distance)
       and (@command.has_taken_optional_stop or @can_take(distance, reading.speed, elapsed)) {
     demand.has_taken_optional_stop = true
@@ -262,6 +267,7 @@ fn Follower.own(self, elapsed: Duration) -> Own {
     drag: @response.drag(),
     drag_spread: @response.drag_spread(),
     descent: @response.descent(),
+    time_to_find_slope: @response.time_to_find_slope(@settings),
     roll: @roll(reaction),
     stopping_distance: @command.stopping_distance,
   }
@@ -422,7 +428,7 @@ fn Follower.plan(
 
   own = @response.motion()
   var plan = Plan {
-    acceleration: comfort.to_cruise(@settings, own.speed, reaction),
+    acceleration: min(comfort.to_cruise(@settings, own.speed, reaction), demand.for_limits),
     mode: :cruising,
   }
 
@@ -439,6 +445,7 @@ fn Follower.plan(
       drag: @response.drag(),
       descent: @response.descent(),
       reaction,
+      for_limits: demand.for_limits,
     }
 
     plan = comfort.behind_leader(@settings, scene, @command.mode)
@@ -688,6 +695,9 @@ spec fn is_acceptable(reading: Reading, last_time: Duration?) -> Bool {
   (if last_time is some(last) { reading.time > last })
     and reading.speed.abs() <= 1e6
     and (if reading.ahead is :gap(gap) { gap.distance.abs() <= 1e6 and gap.age >= 0s })
+    and (every limit in reading.limits {
+      1e-6 <= limit.speed <= 1e6 and -1e6 <= limit.start <= limit.end <= 1e6
+    })
     and (if reading.stop is some(distance) { distance.abs() <= 1e6 })
     and (if reading.optional_stop is some(distance) { distance.abs() <= 1e6 })
 }

@@ -1,5 +1,5 @@
 // A simulated line of followers behind one vehicle, for the demo and the tests.
-import following { Ahead, Command, Follower, Gap, Message, Reading, Settings }
+import following { Ahead, Command, Follower, Gap, Limit, Message, Reading, Settings }
 import random
 import ./vehicle { Vehicle }
 
@@ -14,7 +14,7 @@ pub data Sensors {
 }
 
 // What the route asks of every car. These are fixed places, on the same scale as their positions.
-pub data Route { stop: F64? = none, optional_stop: F64? = none }
+pub data Route { limits: List<Limit> = [], stop: F64? = none, optional_stop: F64? = none }
 
 pub data Car { vehicle: Vehicle, follower: Follower, command: Command? = none }
 
@@ -84,6 +84,11 @@ fn Line.sense(edit self, car: Int) -> Reading {
     speed,
     ahead,
     message: if @sensors.has_radio { message } else { none },
+    limits: @route.limits.map(limit => Limit {
+      ..limit,
+      start: limit.start - front,
+      end: limit.end - front,
+    }),
     stop: @route.stop.map(place => place - front),
     optional_stop: @route.optional_stop.map(place => place - front),
   }

@@ -4,7 +4,7 @@ import ./motion { Motion }
 import ./settings { Settings, first_bad }
 
 pub type Mode =
-  // Nothing ahead holds the follower back from its cruise speed.
+  // Nothing but a speed limit holds the follower back from its cruise speed.
   | cruising
   // It's keeping the time gap or closing in on it, or it's held back by a stop.
   | following
@@ -28,12 +28,14 @@ pub data Scene {
   drag: F64,
   descent: F64,
   reaction: F64,
+  // The most acceleration that the speed limits allow.
+  for_limits: F64 = F64.infinity(),
 }
 
 // Follows the leader, unless that would mean going faster than cruising does. Each mode is easier
 // to stay in than to enter, so that noise doesn't make it flicker.
 pub fn behind_leader(settings: Settings, scene: Scene, last_mode: Mode) -> Plan {
-  cruise = to_cruise(settings, scene.own.speed, scene.reaction)
+  cruise = min(to_cruise(settings, scene.own.speed, scene.reaction), scene.for_limits)
   follow = to_follow(settings, scene)
   short = scene.wanted_gap * if last_mode is :reopening | :braking_hard { 0.95 } else { 0.85 }
   slack = if last_mode is :cruising { 0.0 } else { settings.comfort_acceleration / 2.0 }
@@ -50,7 +52,11 @@ pub fn behind_leader(settings: Settings, scene: Scene, last_mode: Mode) -> Plan 
 
 // The acceleration that settles at the cruise speed without overshooting it.
 pub fn to_cruise(settings: Settings, speed: F64, reaction: F64) -> F64 {
-  (settings.cruise_speed - speed) / max(2.0, 4.0 * reaction)
+  to_settle(settings.cruise_speed, speed, reaction)
+}
+
+pub fn to_settle(wanted: F64, speed: F64, reaction: F64) -> F64 {
+  (wanted - speed) / max(2.0, 4.0 * reaction)
 }
 
 // The acceleration that brings the gap to the wanted one.

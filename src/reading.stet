@@ -1,5 +1,5 @@
 // What a follower is told at each step.
-import ./settings { largest }
+import ./settings { is_positive, largest }
 
 pub data Reading {
   // The time since any fixed start. It has to advance at each step.
@@ -8,6 +8,8 @@ pub data Reading {
   speed: F64,
   ahead: Ahead,
   message: Message? = none,
+  // In any order. The lowest that applies wins.
+  limits: List<Limit> = [],
   // The distance from the follower's front to a line that it mustn't pass, such as a red light.
   stop: F64? = none,
   // The distance to a line to stop at only if that can be done comfortably, such as an amber light.
@@ -31,6 +33,14 @@ pub data Gap {
   age: Duration = 0s,
 }
 
+// A speed limit, which applies from its start up to its end. Those are distances from the
+// follower's front, so a negative start means that it has begun.
+pub data Limit { speed: F64, start: F64, end: F64 }
+
+fn Limit.is_sound(self) -> Bool {
+  is_positive(@speed) and is_in_range(@start) and is_in_range(@end) and @start <= @end
+}
+
 // What a vehicle says about itself.
 pub data Message {
   // A message counts only if this is the leader's identifier.
@@ -47,7 +57,7 @@ pub fn Message.is_garbled(self) -> Bool {
 }
 
 // Says which part of a reading was refused.
-pub type BadReading = time | speed | gap | stop | optional_stop
+pub type BadReading = time | speed | gap | limit | stop | optional_stop
 
 pub BadReading is Shown {
   fn text(self) -> Text {
@@ -55,6 +65,7 @@ pub BadReading is Shown {
       :time => "the reading's time isn't later than the last one's"
       :speed => "the reading's speed is out of range"
       :gap => "the gap's distance or age is out of range"
+      :limit => "a limit's speed, start or end is out of range"
       :stop => "the stop's distance is out of range"
       :optional_stop => "the optional stop's distance is out of range"
     }
@@ -65,6 +76,7 @@ pub fn Reading.problem(self, last_time: Duration?) -> BadReading? {
   if last_time is some(last) and @time <= last { return :time }
   if not is_in_range(@speed) { return :speed }
   if @ahead is :gap(gap) and not (is_in_range(gap.distance) and gap.age >= 0s) { return :gap }
+  if not @limits.all(limit => limit.is_sound()) { return :limit }
   if @stop is some(distance) and not is_in_range(distance) { return :stop }
   if @optional_stop is some(distance) and not is_in_range(distance) { return :optional_stop }
   none
@@ -76,5 +88,6 @@ fn is_in_range(number: F64) -> Bool { -largest <= number <= largest }
 expect "{BadReading.time}" == "the reading's time isn't later than the last one's"
 expect "{BadReading.speed}" == "the reading's speed is out of range"
 expect "{BadReading.gap}" == "the gap's distance or age is out of range"
+expect "{BadReading.limit}" == "a limit's speed, start or end is out of range"
 expect "{BadReading.stop}" == "the stop's distance is out of range"
 expect "{BadReading.optional_stop}" == "the optional stop's distance is out of range"

@@ -113,6 +113,12 @@ pub fn Response.drag(self) -> F64 { @filter.mean[1] }
 // The standard deviation of that estimate's error.
 pub fn Response.drag_spread(self) -> F64 { @filter.spread(1) }
 
+// How many seconds that estimate trails a change of slope by, once the filter has settled.
+pub fn Response.time_to_find_slope(self, settings: Settings) -> F64 {
+  drift = drag_drift * settings.comfort_acceleration
+  (2.0 * @noise() * settings.period.float_seconds().sqrt() / drift).sqrt()
+}
+
 // The push of the hill that it's going down, as far as that stands out from the noise. It's zero on
 // the level and uphill.
 pub fn Response.descent(self) -> F64 { max(@lasting_drag - 2.0 * @drag_spread(), 0.0) }

@@ -3,6 +3,7 @@ import ./braking
 import ./comfort { Plan }
 import ./crest
 import ./motion { Motion }
+import ./reading { Limit }
 import ./settings { Settings }
 
 // What the follower knows about its own vehicle. Times are in seconds.
@@ -16,18 +17,20 @@ pub data Own {
   drag: F64,
   drag_spread: F64,
   descent: F64,
+  time_to_find_slope: F64,
   // How far a crest could take it if it were barely moving.
   roll: F64,
   // What its last command reported.
   stopping_distance: F64,
 }
 
-// What one reading's stops ask for.
+// What one reading's limits and stops ask for.
 pub data Demand {
   has_taken_optional_stop: Bool = false,
   // The distance to the nearest stop that counts.
   stop: F64? = none,
-  // The most acceleration that it allows.
+  // The most acceleration that the limits allow, and that the stop does.
+  for_limits: F64 = F64.infinity(),
   for_stop: F64 = F64.infinity(),
 }
 
@@ -38,6 +41,46 @@ pub fn Demand.before_stop(self, settings: Settings, plan: Plan, was_cruising: Bo
   is_held = @for_stop < min(plan.acceleration + slack, settings.comfort_acceleration)
   mode = if is_held and plan.mode is :cruising { :following } else { plan.mode }
   Plan { acceleration: min(plan.acceleration, @for_stop), mode }
+}
+
+// The most acceleration that keeps to every limit that applies or lies ahead.
+pub fn to_keep(settings: Settings, own: Own, limits: [Limit]) -> F64 {
+  margin = crest_gain(settings, own)
+  var most = F64.infinity()
+  for limit in limits {
+    if limit.end <= max(limit.start, 0.0) { continue }
+
+    // However much a crest could add, it still moves.
+    speed = max(limit.speed - margin, limit.speed / 2.0)
+    var allowed = to_hold(settings, own, speed)
+    if limit.start > 0.0 {
+      allowed = max(allowed, to_slow(settings, own, speed, limit.start))
+    }
+
+    most = min(most, allowed)
+  }
+
+  most
+}
+
+// The speed that a crest could add before the follower has found the slope and braked against it.
+// No limit may cause hard braking, so this leaves out what comfortable braking couldn't hold.
+fn crest_gain(settings: Settings, own: Own) -> F64 {
+  // The margin is given up only as a descent lasts, or it would speed up just as the road tipped.
+  slope = min(own.drag, own.descent + 2.0 * own.drag_spread)
+  tip = min(crest.tip(settings, slope), settings.comfort_braking)
+  tip * (own.time_to_find_slope + (own.lag + tip / settings.comfort_jerk) / 2.0)
+}
+
+// The acceleration that settles at a speed as cruising does. From further above it than noise
+// explains, it brakes as firmly as the limit on jerk can undo in time. Allowing for only part of
+// the lag gets it there up to a second sooner, and takes it only a little below.
+fn to_hold(settings: Settings, own: Own, speed: F64) -> F64 {
+  coming = own.motion.speed + own.motion.acceleration * own.lag / 2.0
+  error = speed + 2.0 * own.speed_noise - coming
+  knee = settings.comfort_jerk * (own.reaction - 0.75 * own.cautious_lag)
+  firm = ((2.0 * settings.comfort_jerk * error.abs() + knee * knee).sqrt() - knee).copysign(error)
+  min(comfort.to_settle(speed, own.motion.speed, own.reaction), firm)
 }
 
 // The acceleration that brings the follower to rest a little short of a line, and keeps it there.

@@ -88,4 +88,4 @@ pub fn first_bad(settings: Settings) -> Str? {
   none
 }
 
-fn is_positive(number: F64) -> Bool { smallest <= number <= largest }
+pub fn is_positive(number: F64) -> Bool { smallest <= number <= largest }

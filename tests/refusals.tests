@@ -1,5 +1,5 @@
 // Readings whose limits or stops are out of range.
-import following { BadReading, Follower, Reading }
+import following { BadReading, Follower, Limit, Reading }
 
 const usual = Reading { time: 1s, speed: 14.0, ahead: :clear }
 
@@ -28,8 +28,25 @@ test "so is an optional stop, and a good stop beside it has no effect either" {
   expect_refused(Reading { ..usual, stop: 5.0, optional_stop: each(bad_distances) }, :optional_stop)
 }
 
+test "so is a bad limit, wherever it is in the list" {
+  good = Limit { speed: 5.0, start: 0.0, end: 100.0 }
+  bad = each(
+    [0.0, -1.0, 9e-7, 2e6, F64.nan()].map(speed => Limit { ..good, speed })
+      + bad_distances.map(start => Limit { ..good, start })
+      + bad_distances.map(end => Limit { ..good, end })
+      + [Limit { ..good, start: 50.0, end: 40.0 }]
+  )
+  expect_refused(Reading { ..usual, limits: each([bad], [good, bad], [bad, good]) }, :limit)
+}
+
 test "the ends of the ranges are accepted" {
   var follower = Follower.new()
   distance = each(-1e6, 1e6)
-  expect follower.step(Reading { ..usual, stop: distance, optional_stop: distance }) succeeds
+  limits = [Limit { speed: each(1e-6, 1e6), start: -1e6, end: distance }]
+  expect follower.step(Reading {
+    ..usual,
+    limits,
+    stop: distance,
+    optional_stop: distance,
+  }) succeeds
 }
