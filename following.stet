@@ -133,7 +133,7 @@ pub fn Follower.step(edit self, reading: Reading) -> Command fails BadReading {
   elapsed = if @time is some(last) { reading.time - last } else { @settings.period }
   @estimate_self(reading, elapsed)
   demand = @demand(reading, elapsed)
-  @estimate_leader(reading, elapsed)
+  @estimate_leader(reading, elapsed, demand)
 
   proof gap_caps_the_room(self, reading)
   @command = @decide(reading, elapsed, demand)
@@ -171,7 +171,7 @@ fn Follower.estimate_self(edit self, reading: Reading, elapsed: Duration) {
   }
 }
 
-fn Follower.estimate_leader(edit self, reading: Reading, elapsed: Duration) {
+fn Follower.estimate_leader(edit self, reading: Reading, elapsed: Duration, demand: Demand) {
   claim identical(self, Follower { ..old self, leader: @leader, clear_at: @clear_at })
   claim follows_the_gaps(old self, self, reading, elapsed)
   claim keeps_track_of_time(old self, self, reading)
@@ -191,12 +191,12 @@ fn Follower.estimate_leader(edit self, reading: Reading, elapsed: Duration) {
       if reading.ahead is :gap(gap) { leader.measure(@settings, gap, reading.time, own) }
       leader.hear(reading.message, reading.time)
       leader.note_silence(@settings, reading.time, elapsed)
-      @measure_ripple(reading, elapsed)
+      @measure_ripple(reading, elapsed, demand)
     }
   }
 }
 
-fn Follower.measure_ripple(edit self, reading: Reading, elapsed: Duration) {
+fn Follower.measure_ripple(edit self, reading: Reading, elapsed: Duration, demand: Demand) {
   claim identical(self, Follower { ..old self, leader: @leader })
   claim @leader?.id == (old @leader)?.id and @sensed_at() == (old self).sensed_at()
   claim identical(@leader?.sighting, (old @leader)?.sighting)
@@ -212,6 +212,8 @@ fn Follower.measure_ripple(edit self, reading: Reading, elapsed: Duration) {
     gap_noise: leader.noise(),
     is_cruising: @command.mode is :cruising,
     is_stale: @command.is_stale,
+    is_slowing_for_route: demand.is_slowing(@settings),
+    speed_limit: demand.speed_limit,
     is_under_way: @response.is_under_way(@settings),
   }
 
@@ -227,6 +229,7 @@ fn Follower.measured_motion(self, reading: Reading) -> Motion {
 fn Follower.demand(self, reading: Reading, elapsed: Duration) -> Demand {
   var demand = Demand { stop: reading.stop }
   if not reading.limits.is_empty() {
+    demand.speed_limit = route.lowest_limit(reading.limits)
     demand.for_limits = route.to_keep(@settings, @own(elapsed), reading.limits)
   }
 

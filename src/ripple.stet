@@ -29,6 +29,9 @@ pub data Sample {
   gap_noise: F64,
   is_cruising: Bool = false,
   is_stale: Bool = false,
+  // Whether a limit or a stop is slowing the follower, which is no answer to its leader.
+  is_slowing_for_route: Bool = false,
+  speed_limit: F64 = F64.infinity(),
   is_under_way: Bool = true,
 }
 
@@ -81,7 +84,10 @@ pub fn Ripple.update(edit self, sample: Sample, seconds: F64, largest_margin: F6
 fn Ripple.measure_swings(edit self, now: Sample, seconds: F64) -> (F64, F64) {
   @cruised_for = if now.is_cruising { @cruised_for + seconds } else { 0.0 }
   @moving_off_for = if now.is_under_way { max(@moving_off_for - seconds, 0.0) } else { slow_time }
-  if now.is_stale or @cruised_for > longest_cruise {
+
+  // Catching up after a limit isn't a ripple, any more than slowing for it was.
+  is_released = @swings is some(swings) and now.speed_limit > swings.last.speed_limit
+  if now.is_stale or now.is_slowing_for_route or is_released or @cruised_for > longest_cruise {
     @swings = none
     return (0.0, 0.0)
   }

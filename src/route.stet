@@ -29,9 +29,16 @@ pub data Demand {
   has_taken_optional_stop: Bool = false,
   // The distance to the nearest stop that counts.
   stop: F64? = none,
+  // The lowest limit that applies now.
+  speed_limit: F64 = F64.infinity(),
   // The most acceleration that the limits allow, and that the stop does.
   for_limits: F64 = F64.infinity(),
   for_stop: F64 = F64.infinity(),
+}
+
+// Whether the route calls for braking, beyond what noise does while it holds a limit's speed.
+pub fn Demand.is_slowing(self, settings: Settings) -> Bool {
+  min(@for_limits, @for_stop) < -0.05 * settings.comfort_braking
 }
 
 // Slows a plan down for the stop, if that's the more restrictive. As behind a leader, `following`
@@ -41,6 +48,15 @@ pub fn Demand.before_stop(self, settings: Settings, plan: Plan, was_cruising: Bo
   is_held = @for_stop < min(plan.acceleration + slack, settings.comfort_acceleration)
   mode = if is_held and plan.mode is :cruising { :following } else { plan.mode }
   Plan { acceleration: min(plan.acceleration, @for_stop), mode }
+}
+
+pub fn lowest_limit(limits: [Limit]) -> F64 {
+  var lowest = F64.infinity()
+  for limit in limits {
+    if limit.start <= 0.0 < limit.end { lowest = min(lowest, limit.speed) }
+  }
+
+  lowest
 }
 
 // The most acceleration that keeps to every limit that applies or lies ahead.

@@ -111,6 +111,13 @@ pub fn swing(edit line: Line, duration: Duration, size: F64, rate: F64) -> Run {
   watch(edit line, duration, (time, _) => size * rate * (rate * time.float_seconds()).cos())
 }
 
+// A car that has followed a swinging leader for a minute.
+pub fn in_traffic(seed: Int) -> Line {
+  var line = as_stated(Settings {}, 14.0, 26.0, seed)
+  _ = swing(edit line, 60s, 1.0, tau / 10.0)
+  line
+}
+
 // Half a minute of swings reveals the lag, and a steady minute lets the time gap come to rest.
 pub fn settle(edit line: Line) -> Run {
   rate = tau / 10.0

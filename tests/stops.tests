@@ -3,8 +3,8 @@ import following { Follower, Gap, Reading, Settings }
 import math { tau }
 import ../demo/line { Line }
 import ./helpers {
-  Pace, Percent, ahead_by, as_stated, command_of, cruising, fleet, rests_before, run, slope_at,
-  swing, vehicle_of,
+  Pace, Percent, ahead_by, as_stated, command_of, cruising, fleet, in_traffic, rests_before, run,
+  slope_at, swing, vehicle_of,
 }
 
 // Puts a stop this far ahead of the first car, and returns its place.
@@ -50,11 +50,18 @@ test "a stop that's too late gets hard braking at once, and holds a car that ove
   expect rest > place and rests_before(line, rest, 0.0)
 }
 
-// A car that has followed a swinging leader for a minute.
-fn in_traffic(seed: Int) -> Line {
-  var line = as_stated(Settings {}, 14.0, 26.0, seed)
-  _ = swing(edit line, 60s, 1.0, tau / 10.0)
-  line
+test "a car stops at a light that its leader has gone through, and keeps track of it" (seed: u16) {
+  var line = in_traffic(seed)
+  place = give_stop(edit line, 150.0)
+  for _ in 0..400 {
+    expect not swing(edit line, 100ms, 1.0, tau / 10.0).has_braked_hard
+    expect line.cars[0].follower.leader_estimate() is some(it)
+      and it.id == line.head_id
+      and it.speed.is_near(line.head.speed, 1.5)
+    expect command_of(line).time_gap < 2s
+  }
+
+  expect rests_before(line, place, 2.0)
 }
 
 test "a stop doesn't hide a leader that brakes" (seed: u16) {

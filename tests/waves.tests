@@ -1,8 +1,9 @@
-import following { Settings }
+import following { Limit, Settings }
+import math { tau }
 import random
 import ../demo/line { Line }
 import ../demo/vehicle { Vehicle }
-import ./helpers { command_of, ordinary_sensors, run }
+import ./helpers { ahead_by, command_of, in_traffic, ordinary_sensors, run }
 
 fn line_of(
   count: Size,
@@ -107,6 +108,29 @@ test "no ripple is measured while the readings are stale, or once the leader has
   }
 
   expect ripple_gain(line) is none
+}
+
+test "slowing for a limit or a stop isn't amplifying a ripple, and nor is catching up after it" {
+  var line = in_traffic(each(0..5))
+  (speed, start, end) = each((5.0, 150.0, 200.0), (12.0, -1.0, 100.0), (13.5, 100.0, 400.0))
+  if each(false, true) {
+    line.route.stop = ahead_by(line, end)
+  } else {
+    line.route.limits = [Limit { speed, start: ahead_by(line, start), end: ahead_by(line, end) }]
+  }
+
+  for tick in 0..900 {
+    if tick == 200 { line.route.stop = none }
+    _ = ripple(edit line, 100ms, 1.0, tau / 10.0)
+    expect (ripple_gain(line) else 0.0) < 1.0 and command_of(line).time_gap < 1700ms
+  }
+}
+
+test "a wave that's capped by a limit is still measured, and damped" {
+  var line = line_of(20, Settings {}, overeager)
+  line.route.limits = [Limit { speed: each(21.0, 23.0), start: -1e4, end: 1e5 }]
+  _ = ripple(edit line, 400s, 2.0, 0.4)
+  expect ripple(edit line, 100s, 2.0, 0.4) < 3.0
 }
 
 test "the ripple's gain is measured rightly from steps that are later than the settings say" {
