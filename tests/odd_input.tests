@@ -1,4 +1,4 @@
-import following { Ahead, Follower, Gap, Message, Reading, Settings }
+import following { Ahead, Command, Follower, Gap, Limit, Message, Reading, Settings }
 import ./helpers { command_of, pair, run }
 
 // The numbers and times lean toward the ordinary, but reach the ends of what's accepted.
@@ -117,6 +117,75 @@ test "no series of messages adds room, or makes stale readings fresh" (steps: Li
     expect command.is_stale == usual.is_stale
     if not has_reserve { expect command.room <= usual.room }
     has_reserve = usual.mode is :braking_hard
+  }
+}
+
+// A step that also has limits and stops. Each limit is a speed and its two ends, in either order.
+data RouteStep {
+  step: Step,
+  limits: List<(Number, Number, Number)>,
+  stop: Number?,
+  optional_stop: Number?,
+}
+
+fn route_reading_of(step: RouteStep, time: Duration) -> Reading {
+  limits = step.limits.map(((speed, a, b)) => Limit {
+    speed: max(speed.value, 1e-6),
+    start: min(a.value, b.value),
+    end: max(a.value, b.value),
+  })
+
+  Reading {
+    ..reading_of(step.step, time),
+    limits,
+    stop: step.stop?.value,
+    optional_stop: step.optional_stop?.value,
+  }
+}
+
+// What a follower would have done, if it had been given this reading instead.
+fn instead(follower: Follower, reading: Reading) -> Command {
+  var twin = copy follower
+  twin.step(reading)
+}
+
+test "no limits or stops add room or acceleration, freshen a reading or change the leader" (
+  steps: List<RouteStep>,
+) {
+  var follower = Follower.new(each(extreme_settings)), time = 0s
+  for step in steps {
+    time += step.step.wait.time
+    var untold = copy follower
+    usual = untold.step(reading_of(step.step, time))
+    command = follower.step(route_reading_of(step, time))
+    expect command.room <= usual.room and command.is_stale == usual.is_stale
+    expect command.stopping_distance.is_finite()
+
+    // A gentler command can leave room enough, where the usual one would have needed hard braking.
+    expect command.acceleration <= usual.acceleration or usual.mode is :braking_hard
+    expect follower.leader_estimate().map(it => (it.id, it.gap, it.speed, it.acceleration))
+      == untold.leader_estimate().map(it => (it.id, it.gap, it.speed, it.acceleration))
+  }
+}
+
+test "limits count in any order and never cause hard braking, and an untaken stop does nothing" (
+  steps: List<RouteStep>,
+) {
+  var follower = Follower.new(each(extreme_settings)), time = 0s
+  for step in steps {
+    time += step.step.wait.time
+    reading = route_reading_of(step, time)
+    command = instead(follower, reading)
+    expect command == instead(follower, Reading { ..reading, limits: reading.limits.reversed() })
+    if command.mode is :braking_hard {
+      expect instead(follower, Reading { ..reading, limits: [] }).mode == :braking_hard
+    }
+
+    if not command.has_taken_optional_stop {
+      expect command == instead(follower, Reading { ..reading, optional_stop: none })
+    }
+
+    _ = follower.step(reading)
   }
 }
 
