@@ -116,6 +116,20 @@ pub fn Follower.step(edit self, reading: Reading) -> Command fails BadReading {
 
   claim if succeeds { respects_the_gap(old self, self, reading, result.room) }
 
+  claim if succeeds { not (result.room > room_behind_leader(self, reading.time)) }
+  claim if succeeds and reading.stop is some(distance) {
+    stays_before(self, reading.speed, interval, result, distance)
+  }
+
+  claim if succeeds and result.has_taken_optional_stop {
+    reading.optional_stop is some(distance)
+      and stays_before(self, reading.speed, interval, result, distance)
+  }
+
+  claim if succeeds and old @command.has_taken_optional_stop {
+    result.has_taken_optional_stop == (reading.optional_stop is not none)
+  }
+
   claim if succeeds { keeps_track_of_time(old self, self, reading) }
   claim if succeeds {
     result.is_stale == not (@sensed_at() is some(at) and reading.time - at <= @settings.stale_after)
@@ -135,7 +149,7 @@ pub fn Follower.step(edit self, reading: Reading) -> Command fails BadReading {
   demand = @demand(reading, elapsed)
   @estimate_leader(reading, elapsed, demand)
 
-  proof gap_caps_the_room(self, reading)
+  proof gap_caps_the_room(self, reading, demand.stop)
   @command = @decide(reading, elapsed, demand)
   @time = reading.time
   @speed = reading.speed
@@ -227,6 +241,11 @@ fn Follower.measured_motion(self, reading: Reading) -> Motion {
 
 // What the route asks for. It depends on the follower's own motion, and never on its leader.
 fn Follower.demand(self, reading: Reading, elapsed: Duration) -> Demand {
+  claim counts_its_stops(reading, result)
+  claim if @command.has_taken_optional_stop {
+    result.has_taken_optional_stop == (reading.optional_stop is not none)
+  }
+
   var demand = Demand { stop: reading.stop }
   if not reading.limits.is_empty() {
     demand.speed_limit = route.lowest_limit(reading.limits)
@@ -278,6 +297,7 @@ fn Follower.own(self, elapsed: Duration) -> Own {
 
 fn Follower.decide(self, reading: Reading, elapsed: Duration, demand: Demand) -> Command {
   require elapsed > 0s
+  proved require counts_its_stops(reading, demand)
 
   claim obeys_limits(@settings, result)
   claim result.mode == :braking_hard or can_stop(@settings, reading.speed, result.room)
@@ -285,6 +305,11 @@ fn Follower.decide(self, reading: Reading, elapsed: Duration, demand: Demand) ->
   claim predicts_its_stop(self, reading.speed, elapsed, result)
   claim knows_its_room(self, @command.mode, reading, result)
   claim @settings.min_time_gap <= result.time_gap <= @settings.max_time_gap
+  claim result.has_taken_optional_stop == demand.has_taken_optional_stop
+  claim not (result.room > room_behind_leader(self, reading.time))
+  claim identical(result.room, @room(reading, demand.stop))
+  claim if demand.stop is some(distance) { not (result.room > distance) }
+  claim result.mode == :braking_hard or result.room >= 0.0
   claim result.is_stale == @is_stale(reading.time)
   claim if result.is_stale and @time is not none { result.time_gap >= @command.time_gap }
   claim if result.is_stale { result.acceleration <= 0.0 }
@@ -324,6 +349,7 @@ fn Follower.stopping_distance(self, command: F64, speed: F64, elapsed: Duration)
   require elapsed > 0s
 
   claim if command.is_nan() { result.is_nan() }
+  claim not (result < 0.0)
   claim result.is_nan() or can_stop(@settings, speed, result)
   claim result.is_nan() or is_enough_to_react(self, speed, elapsed, result)
   claim is_its_stop(self, command, speed, elapsed, result)
@@ -367,6 +393,10 @@ fn Follower.roll(self, reaction: F64) -> F64 {
 }
 
 fn Follower.room(self, reading: Reading, stop: F64?) -> F64 {
+  claim not (result > room_behind_leader(self, reading.time))
+  claim result.is_nan() or not room_behind_leader(self, reading.time).is_nan()
+  claim if stop is some(distance) { not (result > distance) }
+
   var room = if @leader is some(leader) {
     leader.room(@settings, reading.time)
   } else {
@@ -587,24 +617,43 @@ spec fn knows_its_room(
   reading: Reading,
   command: Command,
 ) -> Bool {
-  behind = room_behind_leader(follower, reading.time)
-  stop = nearest_stop(reading, command.has_taken_optional_stop)
+  is_braking_hard = last_mode is :braking_hard
   quarter = follower.settings.standstill_gap / 4.0
   travel = 0.25 * max(reading.speed, 0.0)
-  identical(
-    command.room,
-    if last_mode is :braking_hard {
-      min(behind, stop - quarter) - travel
-    } else {
-      min(behind, stop - min(quarter, travel))
-    },
-  )
+  behind = room_behind_leader(follower, reading.time)
+  usual = match nearest_stop(reading, command.has_taken_optional_stop) {
+    some(stop) => min(behind, stop - if is_braking_hard { quarter } else { min(quarter, travel) })
+    none => behind
+  }
+
+  identical(command.room, if is_braking_hard { usual - travel } else { usual })
 }
 
 // An optional stop counts only once it's been taken.
-spec fn nearest_stop(reading: Reading, is_taken: Bool) -> F64 {
-  stop = reading.stop else F64.infinity()
-  if is_taken and reading.optional_stop is some(distance) { min(stop, distance) } else { stop }
+spec fn nearest_stop(reading: Reading, is_taken: Bool) -> F64? {
+  if not is_taken { return reading.stop }
+  taken = try reading.optional_stop
+  min(reading.stop else taken, taken)
+}
+
+spec fn counts_its_stops(reading: Reading, demand: Demand) -> Bool {
+  identical(demand.stop, nearest_stop(reading, demand.has_taken_optional_stop))
+    and if demand.has_taken_optional_stop { reading.optional_stop is not none }
+}
+
+// Whatever else it sees, its room ends by the line. It brakes hard if it's past the line, or
+// couldn't go on until it could brake, and still stop there down its steepest descent.
+spec fn stays_before(
+  follower: Follower,
+  speed: F64,
+  interval: Duration,
+  command: Command,
+  line: F64,
+) -> Bool {
+  not (command.room > line)
+    and if command.mode != :braking_hard {
+      line >= 0.0 and is_enough_to_react(follower, speed, interval, line)
+    }
 }
 
 spec fn room_behind_leader(follower: Follower, time: Duration) -> F64 {
@@ -706,13 +755,13 @@ spec fn is_acceptable(reading: Reading, last_time: Duration?) -> Bool {
 }
 
 // The step from a leader that's placed no further off than the gap, to `respects_the_gap`.
-proof fn gap_caps_the_room(follower: Follower, reading: Reading) {
+proof fn gap_caps_the_room(follower: Follower, reading: Reading, stop: F64?) {
   require is_acceptable(reading, none)
 
   claim if reading.ahead is :gap(gap)
       and follower.leader is some(leader)
       and not (leader.sighting.distance > gap.distance) {
-    not (follower.room(reading, none) > most_room(follower.settings, gap, leader))
+    not (follower.room(reading, stop) > most_room(follower.settings, gap, leader))
   }
 
   :gap(gap) = reading.ahead else return

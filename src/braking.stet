@@ -36,6 +36,7 @@ pub fn stopping_distance(speed: F64, acceleration: F64, reaction: F64, braking: 
     result.is_nan() or result >= speed * speed / (2.0 * braking) + speed * reaction
   }
 
+  claim if not (reaction < 0.0) and braking > 0.0 { not (result < 0.0) }
   claim is_textbook_stop(result, speed, acceleration, reaction, braking)
 
   start = max(speed, 0.0)
