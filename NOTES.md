@@ -1,7 +1,13 @@
 # Notes
 
 ## Open questions about the spec
-None.
+1. Should a follower with a `steepest_descent` drive below a speed limit? It does, by what a crest
+   could add: 1.7 m/s for a car with 1.5 on the level. Nothing else keeps rule 19 when the road
+   tips. So that it still moves, it gives up at most half of the limit, and a crest can take it over
+   a very low one.
+2. Must an optional stop be comfortable even down the steepest descent? It's taken only if so. That
+   makes ambers long: 31 s for a truck with 1 at 22 m/s, against 12 s with 0. With a setting near
+   `comfort_braking` or above, hardly any is taken.
 
 ## Rules that must always hold
 1. Whenever my predicted stopping distance exceeds the room available, I brake hard, whatever the
@@ -60,6 +66,17 @@ None.
   holds it back.
 - Waiting on a downhill with no `steepest_descent`, about one follower in a hundred creeps up to its
   leader, and is stopped by hard braking a little over half of the standstill gap from it.
+- The room ends short of a stop by 0.25 s of travel, up to a quarter of the standstill gap, and by
+  that whole quarter after hard braking. So a follower that has overrun a stop, or has braked hard
+  to within that quarter, stays in the mode `braking_hard` until the stop is lifted.
+- A follower that's at rest within a standstill gap of a stop doesn't draw closer. It holds its
+  brakes at `comfort_braking`, and releases them at the limit on jerk.
+- An optional stop is judged by the lag that's planned for, and with room to spare for noise and for
+  staying clear of hard braking. A car at 14 m/s takes one from about 53 m, before it has learned
+  its lag. One that's behind the follower is never taken.
+- When a limit and a stop both call for slowing, the mode is that of the one that calls for more.
+- Ripples aren't measured while a limit or a stop calls for braking, or after a limit ends, until
+  the follower is back at its gap. Merely holding a limit's speed is like holding the cruise speed.
 - The stopping distance takes an estimated downhill slope off `hard_braking`, down to a tenth of it,
   or `steepest_descent` if that's more. The command is still `hard_braking`.
 - With a `steepest_descent`, a waiting follower holds its brakes against that slope, as far as

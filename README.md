@@ -2,7 +2,8 @@
 
 Sets a follower's acceleration to keep a time gap behind a leader, for carts on a track or vehicles
 in a traffic simulation. It estimates the leader's motion and its own vehicle's lag and drag, and
-widens the gap when measurements get poor or it finds itself amplifying ripples in speed.
+widens the gap when measurements get poor or it finds itself amplifying ripples in speed. It also
+keeps to speed limits, and stops at signals and stations.
 
 Add it to a program with `stet add PATH/TO/THIS/FOLDER local/following`. Then make one `Follower`
 for each vehicle, and call `step` once a period:
@@ -74,21 +75,23 @@ of it is enough to make waves in a long line.
 
 A reading may also have a `message: Message { sender, speed, acceleration, age }`, which gives early
 warning of braking. One that's from another vehicle, garbled, stale or more optimistic than the gaps
-allow is ignored.
+allow is ignored. It may have `limits`, a `stop` and an `optional_stop` too, as "Limits and stops"
+explains below.
 
-`step` fails with `BadReading`, and changes nothing, if the time hasn't advanced, the gap's age is
-negative, or the speed or distance is NaN or beyond ±1,000,000. After a bad gap, call it again with
-`:unknown`.
+`step` fails with `BadReading`, which names the part, and changes nothing, if the time hasn't
+advanced, the gap's age is negative, or the speed or any distance is NaN or beyond ±1,000,000. So it
+does if a limit's speed isn't from 0.000001 to 1,000,000, or its end is before its start. After a
+bad gap, call it again with `:unknown`.
 
 ## What comes out
 A `Command` has the `acceleration` to apply until the next step. At rest, a negative one means to
 hold the brakes, and never to reverse. It also has the `mode`, and the reasons for it: `time_gap`,
-`is_stale`, `stopping_distance` and `room`.
+`is_stale`, `stopping_distance`, `room` and `has_taken_optional_stop`.
 
 | Mode | Meaning |
 |-|-|
-| `cruising` | Nothing ahead holds it back from the cruise speed. |
-| `following` | It's keeping the time gap, or closing in on it. |
+| `cruising` | Nothing but a speed limit holds it back from the cruise speed. |
+| `following` | It's keeping the time gap or closing in on it, or it's held back by a stop. |
 | `reopening` | It's dropping back within the comfort limits, as the gap is short or the readings are stale. |
 | `braking_hard` | The stopping distance exceeds the room, so it commands `hard_braking`. |
 
@@ -97,7 +100,96 @@ is above 1 while the follower amplifies ripples. `follower.lag()` gives its own 
 
 The time gap can stay above `min_time_gap` even with good sensors, as it has to cover the vehicle's
 lag. With the defaults it's about 1.8 s until some change of speed has revealed that lag, and then
-1.5 s. A step takes about 2 µs.
+1.5 s. A step takes about 2 µs, and 10 ns more for each limit.
+
+## Limits and stops
+Give these as exact distances from the follower's front, in every reading for which they hold. They
+count together with the leader, and the most restrictive wins.
+
+| In a `Reading` | What the follower does |
+|-|-|
+| `limits: [Limit { speed, start, end }]` | It slows in time for each, keeps to the lowest that applies, and speeds up after its end. A negative `start` means that it has begun. One that comes too late is met as soon as comfort allows, and never by hard braking. |
+| `stop` | It stops short of the line, braking hard if it has to, and waits until a reading has no stop. If it overruns, keep giving the negative distance, and it stays where it is. |
+| `optional_stop` | It takes this at the first step when it can stop there within the comfort limits, and the command then says `has_taken_optional_stop`. From then on it's a stop, until a reading has none. Until then it has no effect. |
+
+A signal gives nothing while it's green, an optional stop while it's amber, and a stop while it's
+red:
+
+```stet
+import local/following { Follower, Limit, Reading, Settings }
+
+fn main() {
+  var follower = Follower.new(Settings { cruise_speed: 20.0, lag: 0s })
+  var speed = 20.0, position = 0.0
+  signal = 300.0
+
+  for tick in 0..=400 {
+    time = tick * 100ms
+    light = if time < 13s or time >= 35s { "green" } else if time < 17s { "amber" } else { "red" }
+    distance = signal - position
+    command = follower.step(Reading {
+      time,
+      speed,
+      ahead: :clear,
+      limits: [Limit { speed: 14.0, start: 150.0 - position, end: 500.0 - position }],
+      optional_stop: if light == "amber" { distance } else { none },
+      stop: if light == "red" { distance } else { none },
+    })
+
+    if tick % 50 == 0 {
+      taken = if command.has_taken_optional_stop { ", taken" } else { "" }
+      Console.print(
+        "{light}{taken}: {command.mode} at {speed.to_fixed(1)} m/s, {distance.to_fixed(1)} m to go"
+      )
+    }
+
+    speed = max(0.0, speed + command.acceleration * 0.1)
+    position += speed * 0.1
+  }
+}
+```
+```
+green: cruising at 20.0 m/s, 300.0 m to go
+green: cruising at 18.2 m/s, 201.5 m to go
+green: cruising at 14.0 m/s, 125.0 m to go
+amber, taken: following at 12.4 m/s, 56.3 m to go
+red: following at 5.4 m/s, 11.9 m to go
+red: following at 0.0 m/s, 1.0 m to go
+red: following at 0.0 m/s, 1.0 m to go
+green: cruising at 0.0 m/s, 1.0 m to go
+green: cruising at 6.2 m/s, -12.0 m to go
+```
+
+The follower can't tell one optional stop from the next. So leave a reading with none between two
+signals, or the second counts as taken too. Once it has driven through an amber light, stop giving
+that signal, or its red will hold the follower as a stop that it has overrun.
+
+**How far ahead to give them.** To slow comfortably from a steady speed v to a limit u, or to 0 for
+a stop, the follower needs at most
+
+    (v² − u²) / 2b + v × t + standstill_gap
+
+Here t is `period` + 5 × `lag` + `comfort_braking` / `comfort_jerk`, and b is `comfort_braking` less
+any downhill slope, or less `steepest_descent` if that's more. With a `steepest_descent`, first add
+to v what the road's tipping that far would add in half of t. With only that much notice it may use
+all of its comfortable braking. With twice as much it plans on half at most, and more does no harm.
+
+**How long an amber must last.** At least the distance for a stop, divided by v. A follower that
+holds its speed has then either taken it, or passed the line before the red. With a shorter one it
+may have to brake hard at the red, or overrun it. These are for the level:
+
+| | Speed | Limit of half that | Stop | Amber |
+|-|-|-|-|-|
+| Car | 14 m/s | 67 m | 75 m | 5.4 s |
+| Car | 25 m/s | 152 m | 178 m | 7.1 s |
+| Car with a `steepest_descent` of 1.5 | 14 m/s | 119 m | 135 m | 9.7 s |
+| Truck, as in "Hills", with a `comfort_jerk` of 2 | 22 m/s | 208 m | 249 m | 12 s |
+| That truck with a `steepest_descent` of 1 | 22 m/s | 546 m | 667 m | 31 s |
+| Cart | 1 m/s | 1.5 m | 1.7 m | 1.7 s |
+
+Given a stop early, it comes to rest a little over half of `standstill_gap` short. As behind a
+leader, a crest or a noisy speed sensor can need more than the whole gap. On a rise, so can a lag or
+period of a second or more, and such a vehicle may also brake hard as it comes to rest.
 
 ## Hills
 Down a steady hill, the time gap widens by itself for the estimated slope, and shrinks back
@@ -126,6 +218,15 @@ truck has `hard_braking` and `leader_braking` of 4, `comfort_braking` of 1.5, an
   distance from a crawl. That takes a steep setting, and is worse on a rise, with a long period, or
   before the lag has been learned. A car stops about 2.2 m back with 1.5, and 2.2 to 2.8 m back
   with 4, or about 4 m on a rise or when it has only just started.
+- It stays below a speed limit by what a crest could add before it has noticed, but by no more than
+  half of the limit. On the level, that's 1.7 m/s for a car with 1.5, and 1.5 m/s for a truck with
+  1. With no setting, or under a limit that's less than twice that margin, a crest can take it over
+  for a few seconds.
+- Limits and optional stops rely on comfortable braking, so keep `comfort_braking` well above
+  `steepest_descent`. As the two meet, the follower slows for limits and stops at just a tenth of
+  `comfort_braking`, and takes hardly any optional stop. On a slope that's steeper than
+  `comfort_braking`, it can't keep to a limit at all.
+- A crest in the last seconds before a stop can set off hard braking.
 
 ## What's proved
 These hold for any accepted settings and any series of readings. They're about the follower's
@@ -149,8 +250,8 @@ estimates, and whether those match the real world is only tested.
 
 **Room**
 - The room ends where the leader would stop from where it was last placed, less half of
-  `standstill_gap`, and less 0.25 s of travel if the last step braked hard. With no leader, it's
-  infinite.
+  `standstill_gap`, or just short of a stop if that's nearer. It's 0.25 s of travel less if the last
+  step braked hard. With no leader and no stop, it's infinite.
 - A new gap never places the leader further off than was measured. Without one, the leader stays
   where it was, and the follower's own travel is taken off.
 - The room counts on no more than the leader's estimated speed, less what braking could have hidden
@@ -159,6 +260,15 @@ estimates, and whether those match the real world is only tested.
   gaps is only tested.
 - A leader that reverses faster than noise explains takes room away, and so does a slower speed in a
   message that's believed. Which messages are believed is only tested.
+
+**Limits and stops**
+- The room is never more than the distance to a stop, or to an optional stop that it has taken,
+  whatever the gap sensor reports. It brakes hard if it's past that line, or hasn't the room to
+  react and stop there at `hard_braking` less `steepest_descent`.
+- Limits and stops never add room. Limits, and an optional stop that hasn't been taken, take none.
+  All the other rules here hold with them too.
+- An optional stop stays taken until a reading gives none, and none is taken then. When it's first
+  taken is only tested, and so is keeping to a limit.
 
 **Smoothness and staleness**
 - The time gap that it aims for is always between its minimum and its maximum. After the first step,
@@ -205,5 +315,14 @@ depends on them:
   without braking hard or taking the drag for lag. The slower the cruise speed, the longer it takes
   to find the drag: up to 6 s after its brakes let go, for a car that's to cruise at 0.25 m/s.
 - After being held fast, it stops at least half of `standstill_gap` short of a parked leader.
+- It never passes a stop that hard braking could reach, with a gap sensor that's patchy or dead, or
+  as the road tips to `steepest_descent`. Given one early, it stops without braking hard, and waits,
+  on slopes up to half of `comfort_braking`. It stops as calmly at the nearest optional stop that it
+  takes. The distances and ambers above are enough, from 15% of the cruise speed up.
+- It keeps within six times `speed_noise` of a limit that it was given in time, or twelve times for
+  a limit that's itself below six. A car or a truck meets a late one within 0.7 s of the soonest
+  that comfort allows.
+- Limits count in any order, and never set off hard braking. Limits and stops don't change the
+  leader's estimated motion, and slowing for them doesn't count as amplifying a ripple.
 
 Nothing has been tried on a real vehicle.
