@@ -1,20 +1,17 @@
 # Notes
 
 ## Open questions about the spec
-1. Should a follower with a `steepest_descent` drive below a speed limit? It does, by what a crest
-   could add: 1.7 m/s for a car with 1.5 on the level. Nothing else keeps rule 19 when the road
-   tips. So that it still moves, it gives up at most half of the limit, and a crest can take it over
-   a very low one.
-2. Must an optional stop be comfortable even down the steepest descent? It's taken only if so. That
-   makes ambers long: 31 s for a truck with 1 at 22 m/s, against 12 s with 0. With a setting near
-   `comfort_braking` or above, hardly any is taken.
+1. What should a shorter choice of time gap do while the readings are stale? The button is to respond
+   at once, but rule 4 says that the time gap never shrinks then. Rule 4 wins, and the time gap comes
+   down in one go at the first fresh step, so that the driver doesn't wait fifty seconds for it.
 
 ## Rules that must always hold
 1. Whenever my predicted stopping distance exceeds the room available, I brake hard, whatever the
    comfort limits say.
 2. At any other time, I stay within the comfort limits on acceleration and braking.
-3. My time gap is never below its minimum.
-4. While my readings are stale, my time gap never shrinks, and I never ask to speed up.
+3. My time gap is never below its minimum, or shorter than the one that I've chosen.
+4. While my readings are stale, my time gap never shrinks, whatever I choose, and I never ask to
+   speed up.
 5. Nothing that I estimated about one leader is applied to the next. A new identifier always clears
    the estimates, even if it comes late or keeps changing.
 6. I don't run into a leader that brakes as hard as the settings allow for, however the road tips,
@@ -24,8 +21,8 @@
    ignore a message from anyone else, and it doesn't change my leader.
 9. Only my gap sensor's readings can be stale. Messages are optional, so losing them isn't
    staleness, and hearing them doesn't end it.
-10. The minimum applies to the time gap that I aim for. A vehicle that cuts in can make the actual
-    gap shorter, and I then reopen it.
+10. The minimum and my choice apply to the time gap that I aim for. A vehicle that cuts in, or a
+    longer choice, can leave the actual gap shorter, and I then reopen it.
 11. My room is the distance to the nearest place where my leader could stop, if it had braked as hard
     as it can since I last measured it, less half of the standstill gap. It's never more than the
     distance to a stop. Once I'm braking hard, I hold back a further 0.25 s of travel, so that I
@@ -52,12 +49,19 @@
     and all allow for lag, slope and my steepest descent.
 21. Limits and stops aren't leaders or gaps. They clear no estimates, and slowing for them isn't
     amplifying a ripple. They don't make readings fresh, and still count while readings are stale.
+22. My choice takes the minimum's place as the time gap that I start from. I keep more where my lag,
+    a slope or my steepest descent needs it, and widen from there, up to the maximum. Giving no
+    choice is choosing the minimum, so if I never choose, the button changes no answer.
+23. At the step when my choice changes, my time gap goes straight to what I want under the new one,
+    but for rule 4. A longer choice never shortens it, and a shorter one never lengthens it.
+24. Behind a steady leader, changing my choice doesn't set off hard braking. Dropping back or closing
+    in for it isn't amplifying a ripple, and a choice clears no estimates.
 
 ## Other rules that a user would notice
 - While readings are stale, the follower brakes comfortably to a stop, even if the road was clear.
 - The limit on jerk gives way when hard braking starts or ends, and when going stale cuts the power.
-- The time gap widens by at most 0.1 s each second, and shrinks by at most 0.02 s. When a whole line
-  widens at once, as in fog, its tail slows markedly while the line stretches.
+- By itself, the time gap widens by at most 0.1 s each second, and shrinks by at most 0.02 s. When a
+  whole line widens at once, as in fog, its tail slows markedly while the line stretches.
 - The time gap also widens for a long period, a low limit on jerk, or a leader with better brakes.
 - It widens for a downhill slope once that has lasted a few seconds and stands out from the noise,
   which takes about 0.1 m/s² for a car. So the top of a hill can still set off hard braking.
