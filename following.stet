@@ -97,7 +97,7 @@ pub fn Follower.new(settings: Settings = Settings {}) -> Follower fails BadSetti
 // Returns what to do until the next step. A reading that's refused changes nothing.
 pub fn Follower.step(edit self, reading: Reading) -> Command fails BadReading {
   claim never allocates
-  claim fails == not is_acceptable(reading, old @time)
+  claim fails == not is_acceptable(@settings, reading, old @time)
   claim if fails { identical(self, old self) } else { identical(result, @command) }
   claim identical(@settings, old @settings)
   claim if succeeds { @time == reading.time and identical(@speed, reading.speed) }
@@ -143,7 +143,7 @@ pub fn Follower.step(edit self, reading: Reading) -> Command fails BadReading {
   claim if succeeds { keeps_leaders_apart(old self, self, reading) }
   claim if succeeds { hears_only_its_leader(old self, self, reading) }
 
-  if reading.problem(@time) is some(problem) { fail problem }
+  if reading.problem(@settings, @time) is some(problem) { fail problem }
   elapsed = if @time is some(last) { reading.time - last } else { @settings.period }
   @estimate_self(reading, elapsed)
   demand = @demand(reading, elapsed)
@@ -743,7 +743,7 @@ spec fn hears_only_its_leader(before: Follower, after: Follower, reading: Readin
     and heard.motion.acceleration == message.acceleration
 }
 
-spec fn is_acceptable(reading: Reading, last_time: Duration?) -> Bool {
+spec fn is_acceptable(settings: Settings, reading: Reading, last_time: Duration?) -> Bool {
   (if last_time is some(last) { reading.time > last })
     and reading.speed.abs() <= 1e6
     and (if reading.ahead is :gap(gap) { gap.distance.abs() <= 1e6 and gap.age >= 0s })
@@ -752,11 +752,14 @@ spec fn is_acceptable(reading: Reading, last_time: Duration?) -> Bool {
     })
     and (if reading.stop is some(distance) { distance.abs() <= 1e6 })
     and (if reading.optional_stop is some(distance) { distance.abs() <= 1e6 })
+    and if reading.chosen_time_gap is some(chosen) {
+      settings.min_time_gap <= chosen <= settings.max_time_gap
+    }
 }
 
 // The step from a leader that's placed no further off than the gap, to `respects_the_gap`.
 proof fn gap_caps_the_room(follower: Follower, reading: Reading, stop: F64?) {
-  require is_acceptable(reading, none)
+  require is_acceptable(follower.settings, reading, none)
 
   claim if reading.ahead is :gap(gap)
       and follower.leader is some(leader)

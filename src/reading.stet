@@ -1,5 +1,5 @@
 // What a follower is told at each step.
-import ./settings { is_positive, largest }
+import ./settings { Settings, is_positive, largest }
 
 pub data Reading {
   // The time since any fixed start. It has to advance at each step.
@@ -14,6 +14,8 @@ pub data Reading {
   stop: F64? = none,
   // The distance to a line to stop at only if that can be done comfortably, such as an amber light.
   optional_stop: F64? = none,
+  // The driver's choice, from `min_time_gap` to `max_time_gap`. Giving none is choosing the minimum.
+  chosen_time_gap: Duration? = none,
 }
 
 // What the gap sensor reports.
@@ -57,7 +59,7 @@ pub fn Message.is_garbled(self) -> Bool {
 }
 
 // Says which part of a reading was refused.
-pub type BadReading = time | speed | gap | limit | stop | optional_stop
+pub type BadReading = time | speed | gap | limit | stop | optional_stop | chosen_time_gap
 
 pub BadReading is Shown {
   fn text(self) -> Text {
@@ -68,17 +70,23 @@ pub BadReading is Shown {
       :limit => "a limit's speed, start or end is out of range"
       :stop => "the stop's distance is out of range"
       :optional_stop => "the optional stop's distance is out of range"
+      :chosen_time_gap => "the chosen time gap is out of range"
     }
   }
 }
 
-pub fn Reading.problem(self, last_time: Duration?) -> BadReading? {
+pub fn Reading.problem(self, settings: Settings, last_time: Duration?) -> BadReading? {
   if last_time is some(last) and @time <= last { return :time }
   if not is_in_range(@speed) { return :speed }
   if @ahead is :gap(gap) and not (is_in_range(gap.distance) and gap.age >= 0s) { return :gap }
   if not @limits.all(limit => limit.is_sound()) { return :limit }
   if @stop is some(distance) and not is_in_range(distance) { return :stop }
   if @optional_stop is some(distance) and not is_in_range(distance) { return :optional_stop }
+  if @chosen_time_gap is some(chosen)
+      and not (settings.min_time_gap <= chosen <= settings.max_time_gap) {
+    return :chosen_time_gap
+  }
+
   none
 }
 
@@ -91,3 +99,4 @@ expect "{BadReading.gap}" == "the gap's distance or age is out of range"
 expect "{BadReading.limit}" == "a limit's speed, start or end is out of range"
 expect "{BadReading.stop}" == "the stop's distance is out of range"
 expect "{BadReading.optional_stop}" == "the optional stop's distance is out of range"
+expect "{BadReading.chosen_time_gap}" == "the chosen time gap is out of range"

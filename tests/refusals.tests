@@ -1,4 +1,4 @@
-// Readings whose limits or stops are out of range.
+// Readings whose limits, stops or chosen time gaps are out of range.
 import following { BadReading, Follower, Limit, Reading }
 
 const usual = Reading { time: 1s, speed: 14.0, ahead: :clear }
@@ -49,4 +49,14 @@ test "the ends of the ranges are accepted" {
     stop: distance,
     optional_stop: distance,
   }) succeeds
+}
+
+test "a choice that's outside the minimum and the maximum is refused, and changes nothing" {
+  chosen_time_gap = each(1499ms, 4001ms, -1s, 0s, 1500ms - 1us, 4s + 1us)
+  expect_refused(Reading { ..usual, chosen_time_gap }, :chosen_time_gap)
+}
+
+test "the minimum and the maximum can be chosen" {
+  var follower = Follower.new()
+  expect follower.step(Reading { ..usual, chosen_time_gap: each(1500ms, 4s) }) succeeds
 }
