@@ -17,7 +17,7 @@ import ./src/ripple { Sample }
 import ./src/rounding
 import ./src/route { Demand, Own }
 import ./src/settings as setup
-import ./src/time_gap as time_gaps { Conditions }
+import ./src/time_gap as time_gaps { Change, Choice, Conditions }
 
 pub type Settings = setup.Settings
 pub type BadSetting = setup.BadSetting
@@ -64,6 +64,7 @@ pub type Follower {
   time: Duration? = none,
   speed: F64 = 0.0,
   command: Command,
+  choice: Choice,
   response: Response,
   leader: Leader? = none,
   // When the sensor last found the road clear. This matters only while there's no leader.
@@ -71,6 +72,7 @@ pub type Follower {
 }
   claim setup.first_bad(@settings) is none
   claim @settings.min_time_gap <= @command.time_gap <= @settings.max_time_gap
+  claim @settings.min_time_gap <= @choice.time_gap <= @settings.max_time_gap
   claim if @time is none { @command.time_gap == @settings.min_time_gap }
   claim -@settings.hard_braking <= @command.acceleration <= @settings.comfort_acceleration
 
@@ -91,7 +93,7 @@ pub fn Follower.new(settings: Settings = Settings {}) -> Follower fails BadSetti
     room: F64.infinity(),
   }
 
-  Follower { settings, command, response: Response.new(settings, 0.0) }
+  Follower { settings, command, choice: Choice { time_gap }, response: Response.new(settings, 0.0) }
 }
 
 // Returns what to do until the next step. A reading that's refused changes nothing.
@@ -140,6 +142,10 @@ pub fn Follower.step(edit self, reading: Reading) -> Command fails BadReading {
   }
 
   claim if succeeds { changes_gradually(old self, interval, result) }
+  claim if succeeds and old @time is not none {
+    moves_its_time_gap(old @command.time_gap, @choice.change, interval, result)
+  }
+
   claim if succeeds { keeps_leaders_apart(old self, self, reading) }
   claim if succeeds { hears_only_its_leader(old self, self, reading) }
 
@@ -148,6 +154,7 @@ pub fn Follower.step(edit self, reading: Reading) -> Command fails BadReading {
   @estimate_self(reading, elapsed)
   demand = @demand(reading, elapsed)
   @estimate_leader(reading, elapsed, demand)
+  @choice = @choice.next(reading.chosen_time_gap else @settings.min_time_gap)
 
   proof gap_caps_the_room(self, reading, demand.stop)
   @command = @decide(reading, elapsed, demand)
@@ -314,6 +321,9 @@ fn Follower.decide(self, reading: Reading, elapsed: Duration, demand: Demand) ->
   claim if result.is_stale and @time is not none { result.time_gap >= @command.time_gap }
   claim if result.is_stale { result.acceleration <= 0.0 }
   claim changes_gradually(self, elapsed, result)
+  claim if @time is not none {
+    moves_its_time_gap(@command.time_gap, @choice.change, elapsed, result)
+  }
 
   reaction = @reaction(elapsed)
   is_stale = @is_stale(reading.time)
@@ -423,6 +433,7 @@ fn Follower.sensed_at(self) -> Duration? {
 
 fn Follower.next_time_gap(self, reaction: F64, elapsed: Duration, is_stale: Bool) -> Duration {
   conditions = Conditions {
+    chosen: @choice.time_gap.float_seconds(),
     speed: @response.motion().speed,
     reaction,
     descent: @response.descent(),
@@ -433,11 +444,11 @@ fn Follower.next_time_gap(self, reaction: F64, elapsed: Duration, is_stale: Bool
     ripple_margin: if @leader is some(leader) { leader.ripple.margin } else { 0.0 },
   }
 
-  target = time_gaps.allowed(@settings, time_gaps.wanted(@settings, conditions))
+  target = time_gaps.allowed(@settings, @choice.time_gap, time_gaps.wanted(@settings, conditions))
   if @time is none {
     target
   } else {
-    time_gaps.adapt(@command.time_gap, target, elapsed, is_stale)
+    time_gaps.adapt(@command.time_gap, target, elapsed, is_stale, @choice.change)
   }
 }
 
@@ -693,8 +704,7 @@ spec fn keeps_track_of_time(before: Follower, after: Follower, reading: Reading)
 }
 
 // The acceleration keeps to the limit on jerk, except into or out of hard braking. Going stale cuts
-// the power at once, and then puts the brakes on as fast as comfort allows. After the first step,
-// the time gap widens by at most a tenth of the time that passes, and shrinks by a fiftieth.
+// the power at once, and then puts the brakes on as fast as comfort allows.
 spec fn changes_gradually(before: Follower, interval: Duration, command: Command) -> Bool {
   settings = before.settings
   last = before.command
@@ -702,12 +712,24 @@ spec fn changes_gradually(before: Follower, interval: Duration, command: Command
   change = settings.comfort_jerk * interval.float_seconds()
   is_calm = command.mode != :braking_hard and last.acceleration >= -settings.comfort_braking
   (if is_calm { start - change <= command.acceleration <= start + change })
-    and (if command.is_stale {
+    and if command.is_stale {
       command.acceleration <= max(start - change, -settings.comfort_braking)
-    })
-    and if before.time is not none {
-      last.time_gap - interval / 50 <= command.time_gap <= last.time_gap + interval / 10
     }
+}
+
+// By itself, the time gap widens by at most a tenth of the time that passes, and shrinks by a
+// fiftieth. A new choice moves it only the way that the driver asked.
+spec fn moves_its_time_gap(
+  last: Duration,
+  change: Change,
+  interval: Duration,
+  command: Command,
+) -> Bool {
+  match change {
+    :same => last - interval / 50 <= command.time_gap <= last + interval / 10
+    :longer => command.time_gap >= last
+    :shorter => command.time_gap <= last
+  }
 }
 
 // A new leader's estimates come from this reading and the follower's own motion alone.

@@ -16,7 +16,12 @@ pub data Sensors {
 // What the route asks of every car. These are fixed places, on the same scale as their positions.
 pub data Route { limits: List<Limit> = [], stop: F64? = none, optional_stop: F64? = none }
 
-pub data Car { vehicle: Vehicle, follower: Follower, command: Command? = none }
+pub data Car {
+  vehicle: Vehicle,
+  follower: Follower,
+  chosen_time_gap: Duration? = none,
+  command: Command? = none,
+}
 
 // Vehicles have no length here, so a gap is the difference between two positions.
 pub data Line {
@@ -91,6 +96,7 @@ fn Line.sense(edit self, car: Int) -> Reading {
     }),
     stop: @route.stop.map(place => place - front),
     optional_stop: @route.optional_stop.map(place => place - front),
+    chosen_time_gap: @cars[car].chosen_time_gap,
   }
 }
 

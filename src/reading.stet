@@ -14,7 +14,7 @@ pub data Reading {
   stop: F64? = none,
   // The distance to a line to stop at only if that can be done comfortably, such as an amber light.
   optional_stop: F64? = none,
-  // The driver's choice, from `min_time_gap` to `max_time_gap`. Giving none is choosing the minimum.
+  // The driver's choice, from `min_time_gap` to `max_time_gap`. With none, it's the minimum.
   chosen_time_gap: Duration? = none,
 }
 

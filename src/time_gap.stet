@@ -1,9 +1,21 @@
-// Chooses the time gap. It widens promptly and shrinks slowly.
+// Chooses the time gap. By itself it widens promptly and shrinks slowly, but it answers the
+// driver's choice at once.
 import ./braking
 import ./settings { Settings }
 
+// The time gap that the driver has chosen, and how that changes the follower's at this step.
+pub data Choice { time_gap: Duration, change: Change = :same }
+
+pub type Change = same | longer | shorter
+
+pub fn Choice.next(self, time_gap: Duration) -> Choice {
+  if time_gap > @time_gap { return Choice { time_gap, change: :longer } }
+  Choice { time_gap, change: if time_gap < @time_gap { :shorter } else { :same } }
+}
+
 // What the time gap has to allow for. Times are in seconds.
 pub data Conditions {
+  chosen: F64,
   speed: F64,
   reaction: F64,
   // The push of a downhill slope, in m/s².
@@ -45,7 +57,7 @@ pub fn wanted(settings: Settings, conditions: Conditions) -> F64 {
   late_notice = max(0.0, braking.time_to_notice(settings, conditions.gap_noise) - usual_notice)
   speed_doubt = 3.0 * max(0.0, conditions.speed_noise - poor_noise * settings.speed_noise)
   poorness = 2.0 * late_notice + speed_doubt / settings.hard_braking + conditions.silence
-  max(settings.min_time_gap.float_seconds(), max(least, ramp)) + poorness + conditions.ripple_margin
+  max(conditions.chosen, max(least, ramp)) + poorness + conditions.ripple_margin
 }
 
 // The gap to leave. At rest no time gap can make up for noise, or for how far a crest could `roll`
@@ -63,28 +75,47 @@ pub fn distance(
   at_rest + time_gap.float_seconds() * max(speed, 0.0)
 }
 
-// The nearest time gap that the settings allow.
-pub fn allowed(settings: Settings, seconds: F64) -> Duration {
-  require settings.min_time_gap <= settings.max_time_gap
+// The nearest time gap that the settings and the driver's choice allow.
+pub fn allowed(settings: Settings, chosen: Duration, seconds: F64) -> Duration {
+  require chosen <= settings.max_time_gap
 
   // If that's too long for a Duration, or NaN, the widest time gap is the safe one.
   time_gap = Duration.from_float_seconds(seconds) else settings.max_time_gap
-  time_gap.clamp(settings.min_time_gap, settings.max_time_gap)
+  time_gap.clamp(chosen, settings.max_time_gap)
 }
 
-// Moves the time gap toward its target.
-pub fn adapt(current: Duration, target: Duration, elapsed: Duration, is_stale: Bool) -> Duration {
-  if target >= current { return min(target, current + elapsed / widening_divisor) }
-  if is_stale { current } else { max(target, current - elapsed / shrinking_divisor) }
+// Moves the time gap toward its target. A new choice takes it all the way, but only in the
+// direction that the driver asked for.
+pub fn adapt(
+  current: Duration,
+  target: Duration,
+  elapsed: Duration,
+  is_stale: Bool,
+  change: Change,
+) -> Duration {
+  if is_stale and target < current { return current }
+  match change {
+    :longer => max(current, target)
+    :shorter => min(current, target)
+    :same if target >= current => min(target, current + elapsed / widening_divisor)
+    :same => max(target, current - elapsed / shrinking_divisor)
+  }
 }
 
 test adapt {
-  1s, 2s, 1s, false  => 1100ms
-  1s, 2s, 1s, true   => 1100ms
-  1s, 2s, 99s, false => 2s
-  2s, 1s, 1s, false  => 1980ms
-  2s, 1s, 1s, true   => 2s
-  2s, 1s, 99s, false => 1s
+  1s, 2s, 1s, false, :same    => 1100ms
+  1s, 2s, 1s, true, :same     => 1100ms
+  1s, 2s, 99s, false, :same   => 2s
+  2s, 1s, 1s, false, :same    => 1980ms
+  2s, 1s, 1s, true, :same     => 2s
+  2s, 1s, 99s, false, :same   => 1s
+  1s, 2s, 1s, false, :longer  => 2s
+  1s, 2s, 1s, true, :longer   => 2s
+  2s, 1s, 1s, false, :longer  => 2s
+  2s, 1s, 1s, false, :shorter => 1s
+  2s, 1s, 1s, true, :shorter  => 2s
+  1s, 2s, 1s, false, :shorter => 1s
 }
 
-expect allowed(Settings {}, F64.nan()) == 4s and allowed(Settings {}, 1e30) == 4s
+expect allowed(Settings {}, 2s, F64.nan()) == 4s and allowed(Settings {}, 2s, 1e30) == 4s
+expect allowed(Settings {}, 2s, 1.9) == 2s

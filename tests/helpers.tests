@@ -79,6 +79,11 @@ pub fn rests_before(line: Line, place: F64, most: F64) -> Bool {
   vehicle_of(line).speed == 0.0 and 0.0 <= place - vehicle_of(line).position <= most
 }
 
+// Every driver gives this choice of time gap from now on.
+pub fn choose(edit line: Line, time_gap: Duration?) {
+  for edit car in line.cars { car.chosen_time_gap = time_gap }
+}
+
 // The first car's last command.
 pub fn command_of(line: Line) -> Command { line.cars[0].command else panic("the line has run") }
 

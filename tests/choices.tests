@@ -1,0 +1,83 @@
+// The driver chooses the time gap.
+import following { Settings }
+import ../demo/line { Line }
+import ./helpers { as_stated, choose, command_of, laden_truck, run }
+
+// A vehicle that has followed a leader at 25 m/s for a minute, with this choice.
+fn following_at(time_gap: Duration, seed: Int, settings: Settings = Settings {}) -> Line {
+  var line = as_stated(settings, 25.0, 2.0 + 25.0 * time_gap.float_seconds(), seed)
+  choose(edit line, time_gap)
+  expect not run(edit line, 60s).has_braked_hard
+  line
+}
+
+// Makes a choice, and returns the time gap at that step.
+fn press(edit line: Line, time_gap: Duration?) -> Duration {
+  choose(edit line, time_gap)
+  expect not run(edit line, line.period).has_braked_hard
+  command_of(line).time_gap
+}
+
+test "a car starts from its choice, and drops back at once for a longer one" (seed: u16) {
+  var line = as_stated(Settings {}, 25.0, 52.0, seed)
+  expect press(edit line, 2s) == 2s
+  before = run(edit line, 60s)
+  expect 51.0 <= line.gap(0) <= 56.0
+
+  expect 3s <= press(edit line, 3s) <= 3300ms
+  expect command_of(line).mode == :reopening
+  after = run(edit line, 60s)
+  expect [before, after].all(seen => not seen.has_braked_hard and seen.slowest >= 20.0)
+  expect 76.0 <= line.gap(0) <= 81.0
+}
+
+test "it closes in at once for a shorter one" (seed: u16) {
+  var line = following_at(3s, seed)
+  expect 2s <= press(edit line, 2s) <= 2300ms
+  seen = run(edit line, 60s)
+  expect not seen.has_braked_hard and seen.closest >= 48.0 and 51.0 <= line.gap(0) <= 56.0
+}
+
+test "giving no choice goes back to the minimum, or what the lag needs" (seed: u16) {
+  var line = following_at(3s, seed)
+  expect 1500ms <= press(edit line, none) <= 2200ms
+}
+
+test "a truck keeps more than it chose, as its lag needs that" (seed: u16) {
+  var line = following_at(4s, seed, laden_truck)
+  for _ in 0..=1200 { expect 1700ms <= press(edit line, 1500ms) <= 3200ms }
+}
+
+test "noisy gaps widen the time gap from the choice, and gradually" (seed: u16) {
+  var line = following_at(3s, seed)
+  line.sensors.gap_noise *= 5.0
+  for _ in 0..600 {
+    last = command_of(line).time_gap
+    _ = run(edit line, 100ms)
+    expect command_of(line).time_gap <= last + 10ms
+  }
+
+  expect 3200ms <= command_of(line).time_gap <= 4s
+}
+
+test "it stops for a leader that brakes hard at any moment while it closes in" (seed: u16) {
+  set_time_limit(120s)
+  var line = following_at(3s, seed)
+  choose(edit line, 1500ms)
+  for _ in 0..=20 {
+    var braking = copy line
+    seen = run(edit braking, 30s, -8.0)
+    expect seen.closest >= 0.5 and seen.slowest == 0.0
+    _ = run(edit line, 1s)
+  }
+}
+
+test "choosing the minimum is never choosing" (seed: u16) {
+  var chooser = as_stated(Settings {}, 25.0, 52.0, seed)
+  var other = copy chooser
+  for _ in 0..600 {
+    _ = press(edit chooser, 1500ms)
+    _ = press(edit other, none)
+    expect command_of(chooser) == command_of(other)
+  }
+}
