@@ -154,7 +154,8 @@ pub fn Follower.step(edit self, reading: Reading) -> Command fails BadReading {
   @estimate_self(reading, elapsed)
   demand = @demand(reading, elapsed)
   @estimate_leader(reading, elapsed, demand)
-  @choice = @choice.next(reading.chosen_time_gap else @settings.min_time_gap)
+  chosen = reading.chosen_time_gap else @settings.min_time_gap
+  @choice = @choice.next(chosen, @is_stale(reading.time))
 
   proof gap_caps_the_room(self, reading, demand.stop)
   @command = @decide(reading, elapsed, demand)

@@ -4,13 +4,22 @@ import ./braking
 import ./settings { Settings }
 
 // The time gap that the driver has chosen, and how that changes the follower's at this step.
-pub data Choice { time_gap: Duration, change: Change = :same }
+pub data Choice {
+  time_gap: Duration,
+  change: Change = :same,
+  // Whether a shorter choice came while the readings were stale, and has yet to take effect.
+  is_waiting: Bool = false,
+}
 
 pub type Change = same | longer | shorter
 
-pub fn Choice.next(self, time_gap: Duration) -> Choice {
-  if time_gap > @time_gap { return Choice { time_gap, change: :longer } }
-  Choice { time_gap, change: if time_gap < @time_gap { :shorter } else { :same } }
+pub fn Choice.next(self, time_gap: Duration, is_stale: Bool) -> Choice {
+  if time_gap > @time_gap { return Choice { ..self, time_gap, change: :longer } }
+  if time_gap < @time_gap or (@is_waiting and not is_stale) {
+    return Choice { time_gap, change: :shorter, is_waiting: is_stale }
+  }
+
+  Choice { ..self, change: :same }
 }
 
 // What the time gap has to allow for. Times are in seconds.

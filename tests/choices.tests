@@ -81,3 +81,45 @@ test "choosing the minimum is never choosing" (seed: u16) {
     expect command_of(chooser) == command_of(other)
   }
 }
+
+// A car that has chosen 3 s, and whose readings have just gone stale.
+fn blinded() -> Line {
+  var line = following_at(3s, 1)
+  line.sensors.loss = 1.0
+  _ = run(edit line, 600ms)
+  expect command_of(line).is_stale
+  line
+}
+
+test "while readings are stale, a longer choice still counts at once" {
+  var line = blinded()
+  expect press(edit line, 4s) == 4s
+}
+
+test "a shorter one waits for the first fresh step, and counts at once just that one time" {
+  var line = blinded()
+  held = command_of(line).time_gap
+  for _ in 0..each(1, 3) { expect press(edit line, 2s) == held }
+
+  // The silence still widens it, and is forgotten gradually.
+  line.sensors.loss = 0.0
+  fresh = press(edit line, 2s)
+  expect 2500ms < fresh < 2950ms
+  line.head_id += 1
+  expect press(edit line, 2s) == fresh - 2ms
+}
+
+test "a long silence widens the time gap while a shorter choice waits" {
+  var line = blinded()
+  held = press(edit line, 2s)
+  _ = run(edit line, 1500ms)
+  expect command_of(line).time_gap > held + 50ms
+}
+
+test "a longer choice doesn't shorten the time gap even then, and nor is the shorter one lost" {
+  var line = blinded()
+  held = press(edit line, 1500ms)
+  line.sensors.loss = 0.0
+  expect press(edit line, 2s) == held
+  expect press(edit line, 2s) < 2800ms
+}
