@@ -154,8 +154,7 @@ pub fn Follower.step(edit self, reading: Reading) -> Command fails BadReading {
   @estimate_self(reading, elapsed)
   demand = @demand(reading, elapsed)
   @estimate_leader(reading, elapsed, demand)
-  chosen = reading.chosen_time_gap else @settings.min_time_gap
-  @choice = @choice.next(chosen, @is_stale(reading.time))
+  @choice = @next_choice(reading, elapsed)
 
   proof gap_caps_the_room(self, reading, demand.stop)
   @command = @decide(reading, elapsed, demand)
@@ -241,6 +240,19 @@ fn Follower.measure_ripple(edit self, reading: Reading, elapsed: Duration, deman
 
   largest_margin = (@settings.max_time_gap - @settings.min_time_gap).float_seconds()
   leader.ripple.update(sample, elapsed.float_seconds(), largest_margin)
+}
+
+fn Follower.next_choice(self, reading: Reading, elapsed: Duration) -> Choice {
+  time_gap = reading.chosen_time_gap else @settings.min_time_gap
+  if @time is none { return Choice { time_gap } }
+  is_adjusting = @choice.is_adjusting and @is_off_its_gap(reading.time, elapsed)
+  Choice { ..@choice, is_adjusting }.next(time_gap, @is_stale(reading.time))
+}
+
+fn Follower.is_off_its_gap(self, time: Duration, elapsed: Duration) -> Bool {
+  leader = @leader else return false
+  wanted = @wanted_gap(@command.time_gap, @response.motion().speed, @reaction(elapsed))
+  (leader.gap(time) - wanted).abs() > 0.01 * wanted
 }
 
 fn Follower.measured_motion(self, reading: Reading) -> Motion {
@@ -491,6 +503,7 @@ fn Follower.plan(
       descent: @response.descent(),
       reaction,
       for_limits: demand.for_limits,
+      is_adjusting: @choice.is_adjusting,
     }
 
     plan = comfort.behind_leader(@settings, scene, @command.mode)

@@ -1,4 +1,5 @@
 // Chooses the acceleration for ordinary driving.
+import ./braking { deceleration }
 import ./crest
 import ./motion { Motion }
 import ./settings { Settings, first_bad }
@@ -30,6 +31,8 @@ pub data Scene {
   reaction: F64,
   // The most acceleration that the speed limits allow.
   for_limits: F64 = F64.infinity(),
+  // Whether it's closing in or dropping back for a new choice of time gap.
+  is_adjusting: Bool = false,
 }
 
 // Follows the leader, unless that would mean going faster than cruising does. Each mode is easier
@@ -72,7 +75,10 @@ fn to_follow(settings: Settings, scene: Scene) -> F64 {
 
   speed_error = leader.speed - scene.own.speed + closing_speed(settings, scene)
   lead = scene.lag * (leader.acceleration - scene.own.acceleration)
-  acceleration = (speed_error + lead) / max(scene.time_gap, scene.reaction)
+  var acceleration = (speed_error + lead) / max(scene.time_gap, scene.reaction)
+  if scene.is_adjusting {
+    acceleration = min(acceleration, to_adjust(settings, scene, leader.speed, lead))
+  }
 
   // Without the brakes on, noise would ratchet a waiting follower forward. So it moves off only
   // once the gap has opened, and not on an estimate of the leader's speed.
@@ -85,6 +91,25 @@ fn to_follow(settings: Settings, scene: Scene) -> F64 {
   // Nor can a new slope be found at rest, so they hold against any that it may have stopped on.
   unseen = if scene.is_at_rest { crest.tip(settings, max(scene.drag, 0.0)) } else { 0.0 }
   min(acceleration, hold - unseen)
+}
+
+// The most acceleration that stays clear of hard braking, on the way to a newly chosen gap.
+fn to_adjust(settings: Settings, scene: Scene, leader_speed: F64, lead: F64) -> F64 {
+  error = scene.gap - scene.wanted_gap
+  falling_back = leader_speed - scene.own.speed
+  if error > 0.0 {
+    // Closing in may add no more to the stopping distance than the gap has to spare. That matters
+    // at a high speed, or with weak brakes.
+    hard = deceleration(settings, scene.descent)
+    base = max(leader_speed, 0.0) + hard * scene.reaction
+    closing = (base * base + 2.0 * hard * error).sqrt() - base
+    return (falling_back + closing + lead) / max(scene.time_gap, scene.reaction)
+  }
+
+  // A long time gap answers gently. So one that's still gaining on its leader brakes at least
+  // enough to keep the time gap that it has.
+  if falling_back >= 0.0 or scene.own.speed <= 0.0 { return F64.infinity() }
+  (falling_back + lead) / max(scene.time_gap + error / scene.own.speed, scene.reaction)
 }
 
 // How fast to close a gap that's too long, or (if negative) to reopen one that's too short. It's

@@ -9,14 +9,19 @@ pub data Choice {
   change: Change = :same,
   // Whether a shorter choice came while the readings were stale, and has yet to take effect.
   is_waiting: Bool = false,
+  // Whether the follower has yet to reach its gap, since the choice last changed.
+  is_adjusting: Bool = false,
 }
 
 pub type Change = same | longer | shorter
 
 pub fn Choice.next(self, time_gap: Duration, is_stale: Bool) -> Choice {
-  if time_gap > @time_gap { return Choice { ..self, time_gap, change: :longer } }
+  if time_gap > @time_gap {
+    return Choice { ..self, time_gap, change: :longer, is_adjusting: true }
+  }
+
   if time_gap < @time_gap or (@is_waiting and not is_stale) {
-    return Choice { time_gap, change: :shorter, is_waiting: is_stale }
+    return Choice { time_gap, change: :shorter, is_waiting: is_stale, is_adjusting: true }
   }
 
   Choice { ..self, change: :same }

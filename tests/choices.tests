@@ -1,7 +1,7 @@
 // The driver chooses the time gap.
 import following { Settings }
 import ../demo/line { Line }
-import ./helpers { as_stated, choose, command_of, laden_truck, run }
+import ./helpers { Percent, as_stated, choose, command_of, fleet, laden_truck, run, slope_at }
 
 // A vehicle that has followed a leader at 25 m/s for a minute, with this choice.
 fn following_at(time_gap: Duration, seed: Int, settings: Settings = Settings {}) -> Line {
@@ -122,4 +122,53 @@ test "a longer choice doesn't shorten the time gap even then, and nor is the sho
   line.sensors.loss = 0.0
   expect press(edit line, 2s) == held
   expect press(edit line, 2s) < 2800ms
+}
+
+type Pace = Int where 10 <= it <= 95
+
+// A choice, as a percentage of the way from the minimum to the maximum, and how long it's kept.
+data Press { length: Percent, tenths: Percent }
+
+test "behind a steady leader, no series of choices sets off hard braking" (
+  presses: [Press; 4],
+  pace: Pace,
+  tilt: Percent,
+  seed: u16,
+) {
+  set_time_limit(120s)
+  settings = Settings { ..each(fleet), max_time_gap: 10s }
+  speed = settings.cruise_speed * F64(pace) / 100.0
+  gap = settings.standstill_gap + 10.0 * speed
+  var line = as_stated(settings, speed, gap, seed, slope_at(settings, tilt))
+  _ = press(edit line, 10s)
+  _ = run(edit line, 20s)
+  for Press { length, tenths } in presses {
+    _ = press(edit line, settings.min_time_gap + (10s - settings.min_time_gap) * length / 100)
+    expect not run(edit line, tenths * 100ms + 500ms).has_braked_hard
+  }
+
+  _ = press(edit line, none)
+  expect not run(edit line, 60s).has_braked_hard
+}
+
+// Closing in as fast as it does on a new leader, this truck ran out of room.
+test "nor does closing in at a high speed, with a truck's brakes" {
+  settings = Settings { ..laden_truck, cruise_speed: 50.0, max_time_gap: 10s }
+  var line = as_stated(settings, 38.0, 382.0, each(0..20))
+  _ = press(edit line, 10s)
+  _ = run(edit line, 30s)
+  _ = press(edit line, none)
+  expect not run(edit line, 90s).has_braked_hard
+  expect line.gap(0).is_near(2.0 + 38.0 * command_of(line).time_gap.float_seconds(), 3.0)
+}
+
+test "nor does a far longer choice, at any moment while it draws up to a slow or parked leader" {
+  var line = as_stated(Settings { max_time_gap: 20s }, 25.0, 300.0, each(0..3))
+  line.head.speed = each(0.0, 2.0)
+  for _ in 0..25 {
+    _ = run(edit line, 1s)
+    var pressed = copy line
+    _ = press(edit pressed, 20s)
+    expect not run(edit pressed, 60s).has_braked_hard
+  }
 }
