@@ -236,9 +236,10 @@ fn Follower.measure_ripple(edit self, reading: Reading, elapsed: Duration, deman
     is_slowing_for_route: demand.is_slowing(@settings),
     speed_limit: demand.speed_limit,
     is_under_way: @response.is_under_way(@settings),
+    is_new_choice: @choice.change != :same,
   }
 
-  largest_margin = (@settings.max_time_gap - @settings.min_time_gap).float_seconds()
+  largest_margin = (@settings.max_time_gap - @choice.time_gap).float_seconds()
   leader.ripple.update(sample, elapsed.float_seconds(), largest_margin)
 }
 

@@ -8,6 +8,10 @@ pub type Ripple {
   cruised_for: F64 = 0.0,
   // For how many more seconds the follower counts as moving off.
   moving_off_for: F64 = 0.0,
+  // While a new choice pauses the measurement, the seconds since the follower reached its gap.
+  settling_for: F64? = none,
+  // How many times the choice has changed lately.
+  recent_choices: F64 = 0.0,
   // The mean squares of the two vehicles' swings.
   own_power: F64 = 0.0,
   leader_power: F64 = 0.0,
@@ -33,6 +37,8 @@ pub data Sample {
   is_slowing_for_route: Bool = false,
   speed_limit: F64 = F64.infinity(),
   is_under_way: Bool = true,
+  // Whether the time gap has just answered a new choice.
+  is_new_choice: Bool = false,
 }
 
 data Swings { own: Swing, leader: Swing, last: Sample }
@@ -49,6 +55,14 @@ const power_time = 15.0
 // though, the leader has got away.
 const longest_cruise = 20.0
 
+// The follower is at its gap once that's within this share of the wanted one.
+const gap_tolerance = 0.05
+
+// Only so many choices pause the measurement, and each is forgotten with this time constant, in
+// seconds. Otherwise a driver who kept choosing would hide a wave.
+const most_choices = 3.0
+const choice_memory = 60.0
+
 // The margin grows above one gain and decays below the other, by so many seconds each second.
 const growing_gain = 1.01
 const decaying_gain = 0.97
@@ -61,12 +75,15 @@ const rippling_decay = 0.0005
 pub fn Ripple.new() -> Ripple { Ripple {} }
 
 pub fn Ripple.update(edit self, sample: Sample, seconds: F64, largest_margin: F64) {
+  @pause_for_choice(sample, seconds)
   (own, leader) = @measure_swings(sample, seconds)
   @own_power = smooth(@own_power, own * own, seconds / power_time)
   @leader_power = smooth(@leader_power, leader * leader, seconds / power_time)
   @arriving_power = smooth(@arriving_power, @leader_power, seconds / sample.time_gap)
 
-  is_clear = @swings is not none and @arriving_power.sqrt() > 2.0 * sample.gap_noise
+  // A choice clears nothing, so the gain stands until the ripple that it measured has faded.
+  is_known = @swings is not none or (@settling_for is not none and @gain is not none)
+  is_clear = is_known and @arriving_power.sqrt() > 2.0 * sample.gap_noise
   @gain = if is_clear { (@own_power / @arriving_power).sqrt() } else { none }
 
   // The gain outlasts the ripple that it measured, so the margin grows only during the swings.
@@ -77,7 +94,21 @@ pub fn Ripple.update(edit self, sample: Sample, seconds: F64, largest_margin: F6
     none => -calm_decay
   }
 
-  @margin = (@margin + rate * seconds).clamp(0.0, largest_margin)
+  // A longer choice leaves less for the margin to grow into, but doesn't take any of it away.
+  @margin = (@margin + rate * seconds).clamp(0.0, max(largest_margin, @margin))
+}
+
+// Moving to a newly chosen gap isn't a ripple. Without a pause it's taken out like any other change
+// in the time gap, but the gain then reads too low for a while.
+fn Ripple.pause_for_choice(edit self, now: Sample, seconds: F64) {
+  @recent_choices *= (-seconds / choice_memory).exp()
+  if not now.is_new_choice { return }
+  if @recent_choices + 1.0 < most_choices {
+    @swings = none
+    @settling_for = 0.0
+  }
+
+  @recent_choices = min(@recent_choices + 1.0, most_choices)
 }
 
 // Returns how far the follower's speed and the leader's are from their averages.
@@ -89,15 +120,27 @@ fn Ripple.measure_swings(edit self, now: Sample, seconds: F64) -> (F64, F64) {
   is_released = @swings is some(swings) and now.speed_limit > swings.last.speed_limit
   if now.is_stale or now.is_slowing_for_route or is_released or @cruised_for > longest_cruise {
     @swings = none
+    @gain = none
     return (0.0, 0.0)
   }
 
   // Closing in on a leader, or dropping back from one, isn't a ripple. Nor is catching up after a
   // first start, which unknown drag can delay. Later stops and starts count, as they may be a wave.
   edit swings = @swings else {
-    if @moving_off_for == 0.0 and (now.gap - now.wanted_gap).abs() <= 0.05 * now.wanted_gap {
+    is_at_gap = (now.gap - now.wanted_gap).abs() <= gap_tolerance * now.wanted_gap
+    if @settling_for is some(so_far) and (is_at_gap or so_far > 0.0) {
+      @settling_for = so_far + seconds
+
+      // Its speed settles later than its gap does, and the later the longer its time gap is.
+      if so_far < max(slow_time, 3.0 * now.time_gap) { return (0.0, 0.0) }
+    }
+
+    if is_at_gap and @moving_off_for == 0.0 {
+      // What's left of a move to a chosen gap is taken out below, as if the leader had made it.
+      last = if @settling_for is none { now } else { Sample { ..now, gap: now.wanted_gap } }
       level = Swing { quick: now.speed, slow: now.speed }
-      @swings = Swings { own: level, leader: level, last: now }
+      @swings = Swings { own: level, leader: level, last }
+      @settling_for = none
     }
 
     return (0.0, 0.0)

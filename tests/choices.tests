@@ -129,6 +129,21 @@ type Pace = Int where 10 <= it <= 95
 // A choice, as a percentage of the way from the minimum to the maximum, and how long it's kept.
 data Press { length: Percent, tenths: Percent }
 
+fn time_gap_of(choice: Press, line: Line) -> Duration {
+  Settings { min_time_gap, max_time_gap, .. } = line.cars[0].follower.settings
+  min_time_gap + (max_time_gap - min_time_gap) * choice.length / 100
+}
+
+// A vehicle that has just chosen its maximum of 10 s, and is that far behind a steady leader.
+fn far_behind(settings: Settings, pace: Pace, tilt: Percent, seed: Int) -> Line {
+  speed = settings.cruise_speed * F64(pace) / 100.0
+  gap = settings.standstill_gap + 10.0 * speed
+  slope = slope_at(settings, tilt)
+  var line = as_stated(Settings { ..settings, max_time_gap: 10s }, speed, gap, seed, slope)
+  _ = press(edit line, 10s)
+  line
+}
+
 test "behind a steady leader, no series of choices sets off hard braking" (
   presses: [Press; 4],
   pace: Pace,
@@ -136,15 +151,11 @@ test "behind a steady leader, no series of choices sets off hard braking" (
   seed: u16,
 ) {
   set_time_limit(120s)
-  settings = Settings { ..each(fleet), max_time_gap: 10s }
-  speed = settings.cruise_speed * F64(pace) / 100.0
-  gap = settings.standstill_gap + 10.0 * speed
-  var line = as_stated(settings, speed, gap, seed, slope_at(settings, tilt))
-  _ = press(edit line, 10s)
+  var line = far_behind(each(fleet), pace, tilt, seed)
   _ = run(edit line, 20s)
-  for Press { length, tenths } in presses {
-    _ = press(edit line, settings.min_time_gap + (10s - settings.min_time_gap) * length / 100)
-    expect not run(edit line, tenths * 100ms + 500ms).has_braked_hard
+  for choice in presses {
+    _ = press(edit line, time_gap_of(choice, line))
+    expect not run(edit line, choice.tenths * 100ms + 500ms).has_braked_hard
   }
 
   _ = press(edit line, none)
@@ -170,5 +181,26 @@ test "nor does a far longer choice, at any moment while it draws up to a slow or
     var pressed = copy line
     _ = press(edit pressed, 20s)
     expect not run(edit pressed, 60s).has_braked_hard
+  }
+}
+
+test "behind a steady leader, no series of choices counts as amplifying a ripple" (
+  presses: [Press; 4],
+  pace: Pace,
+  tilt: Percent,
+  seed: u16,
+) {
+  set_time_limit(120s)
+  var line = far_behind(each(fleet), pace, tilt, seed)
+
+  // Starting on an unknown slope is a swing of its own, which has to fade first.
+  _ = run(edit line, 80s)
+  for i, choice in presses {
+    choose(edit line, time_gap_of(choice, line))
+    duration = if i == 3 { 60s } else { choice.tenths * 100ms + 500ms }
+    for _ in 0..duration / line.period {
+      line.advance(0.0)
+      expect (line.cars[0].follower.leader_estimate()?.ripple_gain else 0.0) < 1.0
+    }
   }
 }

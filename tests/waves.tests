@@ -3,7 +3,7 @@ import math { tau }
 import random
 import ../demo/line { Line }
 import ../demo/vehicle { Vehicle }
-import ./helpers { ahead_by, command_of, in_traffic, ordinary_sensors, run }
+import ./helpers { ahead_by, choose, command_of, in_traffic, ordinary_sensors, run }
 
 fn line_of(
   count: Size,
@@ -131,6 +131,58 @@ test "a wave that's capped by a limit is still measured, and damped" {
   line.route.limits = [Limit { speed: each(21.0, 23.0), start: -1e4, end: 1e5 }]
   _ = ripple(edit line, 400s, 2.0, 0.4)
   expect ripple(edit line, 100s, 2.0, 0.4) < 3.0
+}
+
+test "moving to a chosen gap isn't amplifying a ripple, and doesn't clear the gain" {
+  (before, after) = each((2s, 3s), (3s, 2s), (1500ms, 3500ms), (4s, 1800ms), (2s, 2200ms))
+  rate = each(0.15, 0.6)
+  var line = line_of(1, Settings {})
+  choose(edit line, before)
+  _ = ripple(edit line, 150s + each(0..8) * 5s, 1.0, rate)
+  choose(edit line, after)
+  for tick in 0..900 {
+    _ = ripple(edit line, 100ms, 1.0, rate)
+    expect command_of(line).time_gap < after + 30ms
+
+    // The gain may fade during a long move, as nothing is measured then.
+    if ripple_gain(line) is some(gain) { expect 0.35 < gain < 1.0 } else { expect 200 < tick < 600 }
+  }
+}
+
+test "a ripple widens the time gap from the choice, and a visit to the maximum doesn't clear that" {
+  var line = line_of(1, Settings { min_time_gap: 1s }, overeager)
+  choose(edit line, 1500ms)
+  _ = ripple(edit line, 100s, 1.0, 1.2)
+  widened = command_of(line).time_gap
+  expect widened > 1800ms
+
+  choose(edit line, 4s)
+  _ = ripple(edit line, 2s, 1.0, 1.2)
+  choose(edit line, 1500ms)
+  _ = ripple(edit line, 100ms, 1.0, 1.2)
+  expect (command_of(line).time_gap - widened).abs() < 50ms
+}
+
+test "in a wave, a steady choice acts just as that minimum would" {
+  var chooser = line_of(5, Settings { max_time_gap: 2s }, overeager)
+  choose(edit chooser, 1800ms)
+  var other = line_of(5, Settings { min_time_gap: 1800ms, max_time_gap: 2s }, overeager)
+  for size in [2.0, 0.0] {
+    expect ripple(edit chooser, 300s, size, 0.8) == ripple(edit other, 300s, size, 0.8)
+    expect chooser.cars.map(car => car.command) == other.cars.map(car => car.command)
+  }
+}
+
+test "drivers who keep changing their choice don't hide a wave" {
+  set_time_limit(120s)
+  (other, wait) = each((1501ms, 100ms), (1501ms, 30s), (2s, 60s))
+  var line = line_of(20, Settings {}, overeager)
+  for turn in 0..720s / wait {
+    choose(edit line, if turn % 2 == 0 { other } else { none })
+    _ = ripple(edit line, wait, 2.0, 0.4)
+  }
+
+  expect ripple(edit line, 50s, 2.0, 0.4) < 3.0
 }
 
 test "the ripple's gain is measured rightly from steps that are later than the settings say" {
