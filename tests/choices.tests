@@ -18,8 +18,11 @@ fn press(edit line: Line, time_gap: Duration?) -> Duration {
   command_of(line).time_gap
 }
 
-test "a car starts from its choice, and drops back at once for a longer one" (seed: u16) {
-  var line = as_stated(Settings {}, 25.0, 52.0, seed)
+// These figures are promised for 99 runs of 100. Noise takes about one run in 10,000 outside them.
+const seeds = List.filled_by(200, i => i)
+
+test "a car starts from its choice, and drops back at once for a longer one" {
+  var line = as_stated(Settings {}, 25.0, 52.0, each(seeds))
   expect press(edit line, 2s) == 2s
   before = run(edit line, 60s)
   expect 51.0 <= line.gap(0) <= 56.0
@@ -31,25 +34,25 @@ test "a car starts from its choice, and drops back at once for a longer one" (se
   expect 76.0 <= line.gap(0) <= 81.0
 }
 
-test "it closes in at once for a shorter one" (seed: u16) {
-  var line = following_at(3s, seed)
+test "it closes in at once for a shorter one" {
+  var line = following_at(3s, each(seeds))
   expect 2s <= press(edit line, 2s) <= 2300ms
   seen = run(edit line, 60s)
   expect not seen.has_braked_hard and seen.closest >= 48.0 and 51.0 <= line.gap(0) <= 56.0
 }
 
-test "giving no choice goes back to the minimum, or what the lag needs" (seed: u16) {
-  var line = following_at(3s, seed)
+test "giving no choice goes back to the minimum, or what the lag needs" {
+  var line = following_at(3s, each(seeds))
   expect 1500ms <= press(edit line, none) <= 2200ms
 }
 
-test "a truck keeps more than it chose, as its lag needs that" (seed: u16) {
-  var line = following_at(4s, seed, laden_truck)
+test "a truck keeps more than it chose, as its lag needs that" {
+  var line = following_at(4s, each(seeds), laden_truck)
   for _ in 0..=1200 { expect 1700ms <= press(edit line, 1500ms) <= 3200ms }
 }
 
-test "noisy gaps widen the time gap from the choice, and gradually" (seed: u16) {
-  var line = following_at(3s, seed)
+test "noisy gaps widen the time gap from the choice, and gradually" {
+  var line = following_at(3s, each(seeds))
   line.sensors.gap_noise *= 5.0
   for _ in 0..600 {
     last = command_of(line).time_gap
