@@ -189,6 +189,42 @@ test "limits count in any order and never cause hard braking, and an untaken sto
   }
 }
 
+// A step that may also choose a time gap, in half seconds.
+type Halves = Int where 3 <= it <= 8
+data ChoiceStep { step: Step, choice: Halves? }
+
+fn choice_reading_of(step: ChoiceStep, time: Duration) -> Reading {
+  Reading { ..reading_of(step.step, time), chosen_time_gap: step.choice.map(n => n * 500ms) }
+}
+
+test "no choice changes an estimate or the room, or makes a number NaN or infinite" (
+  steps: List<ChoiceStep>,
+) {
+  var follower = Follower.new(each(extreme_settings)), time = 0s
+  for step in steps {
+    time += step.step.wait.time
+    var untold = copy follower
+    usual = untold.step(reading_of(step.step, time))
+    command = follower.step(choice_reading_of(step, time))
+    expect follower.leader_estimate() == untold.leader_estimate() and follower.lag() == untold.lag()
+    expect command.room == usual.room and command.is_stale == usual.is_stale
+    expect command.stopping_distance.is_finite()
+    expect follower.leader_estimate()?.ripple_gain?.is_finite() != false
+  }
+}
+
+test "a steady choice acts just as that minimum would" (steps: List<Step>, choice: Halves) {
+  settings = each(extreme_settings)
+  var chooser = Follower.new(settings), time = 0s
+  var other = Follower.new(Settings { ..settings, min_time_gap: choice * 500ms })
+  for step in steps {
+    time += step.wait.time
+    command = chooser.step(choice_reading_of(ChoiceStep { step, choice }, time))
+    expect command == other.step(reading_of(step, time))
+    expect chooser.leader_estimate() == other.leader_estimate()
+  }
+}
+
 test "it picks up the same leader again after a blackout" {
   var line = pair(20.0, 35.0)
   _ = run(edit line, 30s)
