@@ -17,7 +17,7 @@ import ./src/ripple { Sample }
 import ./src/rounding
 import ./src/route { Demand, Own }
 import ./src/settings as setup
-import ./src/time_gap as time_gaps { Change, Choice, Conditions }
+import ./src/time_gap as time_gaps { Choice, Conditions }
 
 pub type Settings = setup.Settings
 pub type BadSetting = setup.BadSetting
@@ -71,8 +71,7 @@ pub type Follower {
   clear_at: Duration? = none,
 }
   claim setup.first_bad(@settings) is none
-  claim @settings.min_time_gap <= @command.time_gap <= @settings.max_time_gap
-  claim @settings.min_time_gap <= @choice.time_gap <= @settings.max_time_gap
+  claim @settings.min_time_gap <= @choice.time_gap <= @command.time_gap <= @settings.max_time_gap
   claim if @time is none { @command.time_gap == @settings.min_time_gap }
   claim -@settings.hard_braking <= @command.acceleration <= @settings.comfort_acceleration
 
@@ -142,8 +141,22 @@ pub fn Follower.step(edit self, reading: Reading) -> Command fails BadReading {
   }
 
   claim if succeeds { changes_gradually(old self, interval, result) }
-  claim if succeeds and old @time is not none {
-    moves_its_time_gap(old @command.time_gap, @choice.change, interval, result)
+  claim if succeeds {
+    result.time_gap >= (reading.chosen_time_gap else @settings.min_time_gap)
+  }
+
+  claim if succeeds {
+    remembers_the_choice(old self, @choice, reading, result.is_stale)
+  }
+
+  claim if succeeds {
+    moves_its_time_gap(
+      old self,
+      @choice.time_gap,
+      @wanted_time_gap(@choice.time_gap, @reaction(interval)),
+      interval,
+      result,
+    )
   }
 
   claim if succeeds { keeps_leaders_apart(old self, self, reading) }
@@ -154,10 +167,11 @@ pub fn Follower.step(edit self, reading: Reading) -> Command fails BadReading {
   @estimate_self(reading, elapsed)
   demand = @demand(reading, elapsed)
   @estimate_leader(reading, elapsed, demand)
-  @choice = @next_choice(reading, elapsed)
+  choice = @next_choice(reading, elapsed)
 
   proof gap_caps_the_room(self, reading, demand.stop)
-  @command = @decide(reading, elapsed, demand)
+  @command = @decide(reading, elapsed, demand, choice)
+  @choice = choice
   @time = reading.time
   @speed = reading.speed
   @command
@@ -316,9 +330,16 @@ fn Follower.own(self, elapsed: Duration) -> Own {
   }
 }
 
-fn Follower.decide(self, reading: Reading, elapsed: Duration, demand: Demand) -> Command {
+fn Follower.decide(
+  self,
+  reading: Reading,
+  elapsed: Duration,
+  demand: Demand,
+  choice: Choice,
+) -> Command {
   require elapsed > 0s
   proved require counts_its_stops(reading, demand)
+  proved require @settings.min_time_gap <= choice.time_gap <= @settings.max_time_gap
 
   claim obeys_limits(@settings, result)
   claim result.mode == :braking_hard or can_stop(@settings, reading.speed, result.room)
@@ -335,19 +356,17 @@ fn Follower.decide(self, reading: Reading, elapsed: Duration, demand: Demand) ->
   claim if result.is_stale and @time is not none { result.time_gap >= @command.time_gap }
   claim if result.is_stale { result.acceleration <= 0.0 }
   claim changes_gradually(self, elapsed, result)
-  claim if @time is not none {
-    moves_its_time_gap(@command.time_gap, @choice.change, elapsed, result)
-  }
+  claim result.time_gap == @next_time_gap(choice, @reaction(elapsed), elapsed, result.is_stale)
 
   reaction = @reaction(elapsed)
   is_stale = @is_stale(reading.time)
-  time_gap = @next_time_gap(reaction, elapsed, is_stale)
+  time_gap = @next_time_gap(choice, reaction, elapsed, is_stale)
 
   room = @room(reading, demand.stop)
   plan = if is_stale {
     Plan { acceleration: -@settings.comfort_braking, mode: :reopening }
   } else {
-    @plan(reading.time, time_gap, reaction, room, demand)
+    @plan(reading.time, time_gap, reaction, room, demand, choice.is_adjusting)
   }
 
   // A blind follower stops accelerating at once, however that jerks.
@@ -445,9 +464,28 @@ fn Follower.sensed_at(self) -> Duration? {
   if @leader is some(leader) { leader.measured_at } else { @clear_at }
 }
 
-fn Follower.next_time_gap(self, reaction: F64, elapsed: Duration, is_stale: Bool) -> Duration {
+fn Follower.next_time_gap(
+  self,
+  choice: Choice,
+  reaction: F64,
+  elapsed: Duration,
+  is_stale: Bool,
+) -> Duration {
+  require choice.time_gap <= @settings.max_time_gap
+
+  target = @wanted_time_gap(choice.time_gap, reaction)
+  if @time is none {
+    target
+  } else {
+    time_gaps.adapt(@command.time_gap, target, elapsed, is_stale, choice.change)
+  }
+}
+
+fn Follower.wanted_time_gap(self, chosen: Duration, reaction: F64) -> Duration {
+  require chosen <= @settings.max_time_gap
+
   conditions = Conditions {
-    chosen: @choice.time_gap.float_seconds(),
+    chosen: chosen.float_seconds(),
     speed: @response.motion().speed,
     reaction,
     descent: @response.descent(),
@@ -458,12 +496,7 @@ fn Follower.next_time_gap(self, reaction: F64, elapsed: Duration, is_stale: Bool
     ripple_margin: if @leader is some(leader) { leader.ripple.margin } else { 0.0 },
   }
 
-  target = time_gaps.allowed(@settings, @choice.time_gap, time_gaps.wanted(@settings, conditions))
-  if @time is none {
-    target
-  } else {
-    time_gaps.adapt(@command.time_gap, target, elapsed, is_stale, @choice.change)
-  }
+  time_gaps.allowed(@settings, chosen, time_gaps.wanted(@settings, conditions))
 }
 
 fn Follower.wanted_gap(self, time_gap: Duration, speed: F64, reaction: F64) -> F64 {
@@ -481,6 +514,7 @@ fn Follower.plan(
   reaction: F64,
   room: F64,
   demand: Demand,
+  is_adjusting: Bool,
 ) -> Plan {
   claim result.mode != :braking_hard
 
@@ -504,7 +538,7 @@ fn Follower.plan(
       descent: @response.descent(),
       reaction,
       for_limits: demand.for_limits,
-      is_adjusting: @choice.is_adjusting,
+      is_adjusting,
     }
 
     plan = comfort.behind_leader(@settings, scene, @command.mode)
@@ -732,18 +766,45 @@ spec fn changes_gradually(before: Follower, interval: Duration, command: Command
     }
 }
 
-// By itself, the time gap widens by at most a tenth of the time that passes, and shrinks by a
-// fiftieth. A new choice moves it only the way that the driver asked.
+// Giving no choice is choosing the minimum. A shorter choice waits only if it came while the
+// readings were stale, and only until a fresh step that brings no longer one.
+spec fn remembers_the_choice(
+  before: Follower,
+  after: Choice,
+  reading: Reading,
+  is_stale: Bool,
+) -> Bool {
+  last = before.choice
+  chosen = reading.chosen_time_gap else before.settings.min_time_gap
+  is_waiting = if chosen > last.time_gap {
+    last.is_waiting
+  } else {
+    is_stale and (last.is_waiting or chosen < last.time_gap)
+  }
+
+  after.time_gap == chosen and after.is_waiting == (before.time is not none and is_waiting)
+}
+
+// A new choice takes the time gap straight to the `wanted` one, but only the way that the driver
+// asked, and never down while the readings are stale. By itself, the time gap widens by at most a
+// tenth of the time that passes, and shrinks by a fiftieth.
 spec fn moves_its_time_gap(
-  last: Duration,
-  change: Change,
+  before: Follower,
+  chosen: Duration,
+  wanted: Duration,
   interval: Duration,
   command: Command,
 ) -> Bool {
-  match change {
-    :same => last - interval / 50 <= command.time_gap <= last + interval / 10
-    :longer => command.time_gap >= last
-    :shorter => command.time_gap <= last
+  if before.time is none { return command.time_gap == wanted }
+  last = before.command.time_gap
+  if chosen > before.choice.time_gap {
+    command.time_gap == max(last, wanted)
+  } else if chosen < before.choice.time_gap {
+    command.time_gap == if command.is_stale { last } else { min(last, wanted) }
+  } else if before.choice.is_waiting and not command.is_stale {
+    command.time_gap == min(last, wanted)
+  } else {
+    last - interval / 50 <= command.time_gap <= last + interval / 10
   }
 }
 
