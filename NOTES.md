@@ -1,9 +1,10 @@
 # Notes
 
 ## Open questions about the spec
-1. What should a shorter choice of time gap do while the readings are stale? The button is to respond
-   at once, but rule 4 says that the time gap never shrinks then. Rule 4 wins, and the time gap comes
-   down in one go at the first fresh step, so that the driver doesn't wait fifty seconds for it.
+1. What should a shorter choice of time gap do while the readings are stale? The button is to
+   respond at once, but rule 4 says that the time gap never shrinks then. Rule 4 wins, and the time
+   gap comes down in one go at the first fresh step, so that the driver doesn't wait fifty seconds
+   for it.
 
 ## Rules that must always hold
 1. Whenever my predicted stopping distance exceeds the room available, I brake hard, whatever the
@@ -23,9 +24,9 @@
    staleness, and hearing them doesn't end it.
 10. The minimum and my choice apply to the time gap that I aim for. A vehicle that cuts in, or a
     longer choice, can leave the actual gap shorter, and I then reopen it.
-11. My room is the distance to the nearest place where my leader could stop, if it had braked as hard
-    as it can since I last measured it, less half of the standstill gap. It's never more than the
-    distance to a stop. Once I'm braking hard, I hold back a further 0.25 s of travel, so that I
+11. My room is the distance to the nearest place where my leader could stop, if it had braked as
+    hard as it can since I last measured it, less half of the standstill gap. It's never more than
+    the distance to a stop. Once I'm braking hard, I hold back a further 0.25 s of travel, so that I
     don't stutter.
 12. I take a leader that I've seen only once to match my speed, unless its message says that it's
     slower. So I don't brake hard at every lane change, but I brake for a parked vehicle with no
@@ -54,14 +55,21 @@
     choice is choosing the minimum, so if I never choose, the button changes no answer.
 23. At the step when my choice changes, my time gap goes straight to what I want under the new one,
     but for rule 4. A longer choice never shortens it, and a shorter one never lengthens it.
-24. Behind a steady leader, changing my choice doesn't set off hard braking. Dropping back or closing
-    in for it isn't amplifying a ripple, and a choice clears no estimates.
+24. Behind a steady leader, changing my choice doesn't set off hard braking. Dropping back or
+    closing in for it isn't amplifying a ripple, and a choice clears no estimates.
 
 ## Other rules that a user would notice
 - While readings are stale, the follower brakes comfortably to a stop, even if the road was clear.
 - The limit on jerk gives way when hard braking starts or ends, and when going stale cuts the power.
 - By itself, the time gap widens by at most 0.1 s each second, and shrinks by at most 0.02 s. When a
   whole line widens at once, as in fog, its tail slows markedly while the line stretches.
+- After a change of choice, and until it's at its gap, the follower closes in no faster than its
+  spare gap lets it stop from. So a truck, or a car at a high speed, does so more slowly than on a
+  new leader.
+- Ripples aren't measured from a change of choice until 8 s after the follower has reached its gap,
+  or three time gaps if that's longer. The gain and the margin fade meanwhile, as if the leader were
+  calm. Only about three changes in a minute pause it so. More make the gain read low for a while,
+  so a line whose drivers all change their choice every few seconds can keep a wave going.
 - The time gap also widens for a long period, a low limit on jerk, or a leader with better brakes.
 - It widens for a downhill slope once that has lasted a few seconds and stands out from the noise,
   which takes about 0.1 m/s² for a car. So the top of a hill can still set off hard braking.
@@ -91,11 +99,12 @@
   `stale_after` (or 0.2 s, if that's longer) has passed.
 - A new leader clears the measured gap noise, dropouts and ripple margin too. The time gap then
   shrinks at its usual rate. What's known about the follower's own lag is kept.
-- If the gap sensor is much noisier than `gap_noise` says, a new leader can set off brief hard braking
-  until the noise has been learned.
+- If the gap sensor is much noisier than `gap_noise` says, a new leader can set off brief hard
+  braking until the noise has been learned.
 - If the lag proved short, that fades while the speed stays steady for many minutes, so the time gap
   drifts back up to its first value. A lag that proved long is kept until new evidence replaces it.
-- The ripple margin decays over minutes once the leader is calm, and far more slowly while it ripples.
+- The ripple margin decays over minutes once the leader is calm, and far more slowly while it
+  ripples.
 - The gap at rest grows beyond `standstill_gap` if the gap's noise is more than a twelfth of it.
 - A waiting follower moves off only once the gap has opened by a tenth.
 - The acceleration includes a correction for the estimated slope and drag.

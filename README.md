@@ -3,7 +3,7 @@
 Sets a follower's acceleration to keep a time gap behind a leader, for carts on a track or vehicles
 in a traffic simulation. It estimates the leader's motion and its own vehicle's lag and drag, and
 widens the gap when measurements get poor or it finds itself amplifying ripples in speed. It also
-keeps to speed limits, and stops at signals and stations.
+keeps to speed limits, stops at signals and stations, and lets the driver choose the time gap.
 
 Add it to a program with `stet add PATH/TO/THIS/FOLDER local/following`. Then make one `Follower`
 for each vehicle, and call `step` once a period:
@@ -76,12 +76,13 @@ of it is enough to make waves in a long line.
 A reading may also have a `message: Message { sender, speed, acceleration, age }`, which gives early
 warning of braking. One that's from another vehicle, garbled, stale or more optimistic than the gaps
 allow is ignored. It may have `limits`, a `stop` and an `optional_stop` too, as "Limits and stops"
-explains below.
+explains below, and a `chosen_time_gap`, as "Choosing the time gap" does.
 
 `step` fails with `BadReading`, which names the part, and changes nothing, if the time hasn't
 advanced, the gap's age is negative, or the speed or any distance is NaN or beyond ±1,000,000. So it
-does if a limit's speed isn't from 0.000001 to 1,000,000, or its end is before its start. After a
-bad gap, call it again with `:unknown`.
+does if a limit's speed isn't from 0.000001 to 1,000,000, or its end is before its start, and if a
+chosen time gap isn't from `min_time_gap` to `max_time_gap`. After a bad gap, call it again with
+`:unknown`.
 
 ## What comes out
 A `Command` has the `acceleration` to apply until the next step. At rest, a negative one means to
@@ -95,12 +96,61 @@ hold the brakes, and never to reverse. It also has the `mode`, and the reasons f
 | `reopening` | It's dropping back within the comfort limits, as the gap is short or the readings are stale. |
 | `braking_hard` | The stopping distance exceeds the room, so it commands `hard_braking`. |
 
-`follower.leader_estimate()` gives the leader's gap, speed and acceleration, and `ripple_gain`, which
-is above 1 while the follower amplifies ripples. `follower.lag()` gives its own estimated lag.
+`follower.leader_estimate()` gives the leader's gap, speed and acceleration, and `ripple_gain`,
+which is above 1 while the follower amplifies ripples. `follower.lag()` gives its own estimated lag.
 
 The time gap can stay above `min_time_gap` even with good sensors, as it has to cover the vehicle's
 lag. With the defaults it's about 1.8 s until some change of speed has revealed that lag, and then
 1.5 s. A step takes about 2 µs, and 10 ns more for each limit.
+
+## Choosing the time gap
+Give the driver's choice as `chosen_time_gap`, from `min_time_gap` to `max_time_gap`, **in every
+reading for which it holds.** Giving none is choosing the minimum.
+
+```stet
+import local/following { Follower, Gap, Reading, Settings }
+
+fn main() {
+  var follower = Follower.new(Settings { lag: 0s })
+  var speed = 25.0, distance = 52.0
+  var chosen_time_gap = 2s
+
+  for tick in 0..=600 {
+    // The driver presses the button twice.
+    if tick == 100 { chosen_time_gap = 3s }
+    if tick == 400 { chosen_time_gap = 1500ms }
+
+    gap = Gap { leader: 7, distance }
+    command =
+      follower.step(Reading { time: tick * 100ms, speed, ahead: :gap(gap), chosen_time_gap })
+    if tick % 100 == 0 {
+      Console.print("{command.time_gap}: {command.mode}, {distance.to_fixed(1)} m behind")
+    }
+
+    speed = max(0.0, speed + command.acceleration * 0.1)
+    distance += (25.0 - speed) * 0.1
+  }
+}
+```
+```
+2s: following, 52.0 m behind
+3s: reopening, 52.0 m behind
+3s: following, 69.5 m behind
+3s: following, 76.4 m behind
+1.5s: cruising, 77.0 m behind
+1.5s: following, 46.3 m behind
+1.5s: following, 39.8 m behind
+```
+
+The choice takes the minimum's place. The follower keeps more where its lag, a slope or
+`steepest_descent` needs it, so a truck that chooses 1.5 s gets about 2 s. Poor measurements and
+ripples widen it from there, up to the maximum.
+
+At the step when the choice changes, the command's `time_gap` goes straight to what the follower now
+wants, though a longer choice never shortens it and a shorter one never lengthens it. The vehicle
+then drops back or closes in within the comfort limits, and keeps all of its estimates. The one
+exception is that the time gap never shrinks while readings are stale, so a shorter choice then
+takes effect once they're fresh again.
 
 ## Limits and stops
 Give these as exact distances from the follower's front, in every reading for which they hold. They
@@ -271,8 +321,14 @@ estimates, and whether those match the real world is only tested.
   taken is only tested, and so is keeping to a limit.
 
 **Smoothness and staleness**
-- The time gap that it aims for is always between its minimum and its maximum. After the first step,
-  it widens by at most 0.1 s each second, and shrinks by at most 0.02 s.
+- The time gap that it aims for is always between its minimum and its maximum, and never shorter
+  than the reading's choice.
+- When the choice changes, the time gap goes straight to the one that it wants, unless that's the
+  opposite way, when it stays as it was. A shorter choice that comes while readings are stale does
+  so at the first fresh step that brings no longer choice. How wide a time gap it wants is only
+  tested.
+- At every other step after the first, the time gap widens by at most 0.1 s each second, and shrinks
+  by at most 0.02 s.
 - The acceleration keeps to `comfort_jerk`, except into or out of hard braking, and when going stale
   cuts the power.
 - Readings are stale exactly when the gap sensor's latest report is older than `stale_after`, or
@@ -324,5 +380,11 @@ depends on them:
   that comfort allows.
 - Limits count in any order, and never set off hard braking. Limits and stops don't change the
   leader's estimated motion, and slowing for them doesn't count as amplifying a ripple.
+- Behind a steady leader, changing the choice sets off no hard braking and doesn't count as
+  amplifying a ripple, with choices of up to 10 s, from a tenth of the cruise speed up, and on
+  slopes up to half of `comfort_braking`. It still stops for a leader that brakes while it's closing
+  in.
+- A choice changes no estimate at its step, and keeps the widening for ripples. A choice that never
+  changes gives exactly the answers of a follower that has it as its minimum.
 
 Nothing has been tried on a real vehicle.
