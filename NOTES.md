@@ -68,8 +68,9 @@
   new leader.
 - Ripples aren't measured from a change of choice until 8 s after the follower has reached its gap,
   or three time gaps if that's longer. The gain and the margin fade meanwhile, as if the leader were
-  calm. Only about three changes in a minute pause it so. More make the gain read low for a while,
-  so a line whose drivers all change their choice every few seconds can keep a wave going.
+  calm. Only about six changes in two minutes pause it so. More make the gain read low for a while,
+  or now and then just over 1 at a crawl. So a line whose drivers all change their choice every few
+  seconds can keep a wave going.
 - The time gap also widens for a long period, a low limit on jerk, or a leader with better brakes.
 - It widens for a downhill slope once that has lasted a few seconds and stands out from the noise,
   which takes about 0.1 m/s² for a car. So the top of a hill can still set off hard braking.

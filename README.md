@@ -380,7 +380,7 @@ depends on them:
   that comfort allows.
 - Limits count in any order, and never set off hard braking. Limits and stops don't change the
   leader's estimated motion, and slowing for them doesn't count as amplifying a ripple.
-- Behind a steady leader, changing the choice sets off no hard braking and doesn't count as
+- Behind a steady leader, a few changes of choice set off no hard braking and don't count as
   amplifying a ripple, with choices of up to 10 s, from a tenth of the cruise speed up, and on
   slopes up to half of `comfort_braking`. It still stops for a leader that brakes while it's closing
   in.

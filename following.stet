@@ -251,6 +251,7 @@ fn Follower.measure_ripple(edit self, reading: Reading, elapsed: Duration, deman
     speed_limit: demand.speed_limit,
     is_under_way: @response.is_under_way(@settings),
     is_new_choice: @choice.change != :same,
+    estimated_speed: @response.motion().speed,
   }
 
   largest_margin = (@settings.max_time_gap - @choice.time_gap).float_seconds()

@@ -39,6 +39,8 @@ pub data Sample {
   is_under_way: Bool = true,
   // Whether the time gap has just answered a new choice.
   is_new_choice: Bool = false,
+  // The follower's speed with its noise filtered out.
+  estimated_speed: F64 = 0.0,
 }
 
 data Swings { own: Swing, leader: Swing, last: Sample }
@@ -60,8 +62,8 @@ const gap_tolerance = 0.05
 
 // Only so many choices pause the measurement, and each is forgotten with this time constant, in
 // seconds. Otherwise a driver who kept choosing would hide a wave.
-const most_choices = 3.0
-const choice_memory = 60.0
+const most_choices = 6.0
+const choice_memory = 120.0
 
 // The margin grows above one gain and decays below the other, by so many seconds each second.
 const growing_gain = 1.01
@@ -136,9 +138,15 @@ fn Ripple.measure_swings(edit self, now: Sample, seconds: F64) -> (F64, F64) {
     }
 
     if is_at_gap and @moving_off_for == 0.0 {
-      // What's left of a move to a chosen gap is taken out below, as if the leader had made it.
-      last = if @settling_for is none { now } else { Sample { ..now, gap: now.wanted_gap } }
-      level = Swing { quick: now.speed, slow: now.speed }
+      // What's left of a move to a chosen gap is taken out below, as if the leader had made it. Nor
+      // may one noisy speed pass for a swing then, as it can at a crawl.
+      (last, usual) = if @settling_for is none {
+        (now, now.speed)
+      } else {
+        (Sample { ..now, gap: now.wanted_gap }, now.estimated_speed)
+      }
+
+      level = Swing { quick: usual, slow: usual }
       @swings = Swings { own: level, leader: level, last }
       @settling_for = none
     }

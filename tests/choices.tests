@@ -194,13 +194,23 @@ test "behind a steady leader, no series of choices counts as amplifying a ripple
   seed: u16,
 ) {
   set_time_limit(120s)
-  var line = far_behind(each(fleet), pace, tilt, seed)
+  expect_no_amplifying(far_behind(each(fleet), pace, tilt, seed), presses)
+}
 
+test "nor does a crawling cart's noisy speed, or its fourth choice in a few seconds" {
+  (seed, choices) =
+    each((3, [(0, 2), (1, 0), (8, 46), (0, 0)]), (0, [(0, 0), (24, 16), (98, 83), (4, 0)]))
+  presses = choices.map(((length, tenths)) => Press { length, tenths })
+  line = far_behind(Settings { ..Settings.cart(), period: 50ms }, 10, 0, seed)
+  expect_no_amplifying(line, presses)
+}
+
+fn expect_no_amplifying(take line: Line, presses: [Press]) {
   // Starting on an unknown slope is a swing of its own, which has to fade first.
   _ = run(edit line, 80s)
   for i, choice in presses {
     choose(edit line, time_gap_of(choice, line))
-    duration = if i == 3 { 60s } else { choice.tenths * 100ms + 500ms }
+    duration = if i == presses.size - 1 { 60s } else { choice.tenths * 100ms + 500ms }
     for _ in 0..duration / line.period {
       line.advance(0.0)
       expect (line.cars[0].follower.leader_estimate()?.ripple_gain else 0.0) < 1.0
