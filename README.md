@@ -279,56 +279,66 @@ truck has `hard_braking` and `leader_braking` of 4, `comfort_braking` of 1.5, an
 - A crest in the last seconds before a stop can set off hard braking.
 
 ## What's proved
-These hold for any accepted settings and any series of readings. They're about the follower's
-estimates, and whether those match the real world is only tested.
+These hold for any accepted settings and any series of readings.
+
+**It isn't proved that the vehicle stops in time.** The rules below rest on the follower's estimates
+of its lag, the slope and its leader, and those are only tested. The lag that it plans for can be
+far too short after a start on a downhill, a change of slope or one wild speed reading. It can then
+pass a stop or hit a parked vehicle, as REVIEWS.md shows.
 
 **Braking**
-- It commands full braking whenever the stopping distance that it reports exceeds the room that it
-  reports. The only other time is if either is NaN, which no test has produced. That it doesn't
-  brake needlessly, by reporting too long a distance or too little room, is only tested.
-- At all other times, the acceleration is within `comfort_braking` and `comfort_acceleration`, and
-  there's room to go on at the measured speed for the reaction time, and then stop at
-  `hard_braking` less `steepest_descent`. The reaction time is the period, or the last step's length
-  if that was longer, plus the lag that it plans for.
-- At those times, the stopping distance is within 1 mm of what the laws of motion give. That allows
-  for the command or a drive that's still pushing harder, the estimated slope, and the loss of any
-  drag that's in doubt. This is proved for speeds from 0 to 1,000 m/s, pushes up to 100 m/s²,
-  reaction times up to 100 s, and braking of at least 0.01 m/s² after the slope's share.
-- With a `steepest_descent`, that also allows for the road tipping so far at once, and for a drive
-  that lags as the settings say. It's then proved only above a crawl: four times `speed_noise`, and
-  the speed that the slope would add during the planned lag. The distance at a crawl is only tested.
+- It brakes hard, with all of `hard_braking`, exactly when the command's `stopping_distance` exceeds
+  its `room`, or either is NaN, which no test has produced. That it doesn't brake needlessly, by
+  reporting too long a distance or too little room, is only tested.
+- Unless it's braking hard, the acceleration is within `comfort_braking` and `comfort_acceleration`.
+- Unless it's braking hard, it has room to go on at the measured speed for its reaction time, and
+  then stop at `hard_braking` less `steepest_descent`. The reaction time is the lag that it plans
+  for, plus the period or the last step's length, whichever is longer.
+- Unless it's braking hard, the stopping distance is within 1 mm of what the laws of motion give for
+  its estimates. It allows for speeding up during the reaction time, for the slope, and for losing
+  any drag that's in doubt. This is proved for speeds from 0 to 1,000 m/s, accelerations up to 100
+  m/s², reaction times up to 100 s, and braking of at least 0.01 m/s² after the slope's share.
+- With a `steepest_descent`, the stopping distance also allows for the road tipping that far at
+  once. That's only tested at a crawl, which is up to four times `speed_noise`, or below the speed
+  that the slope would add during the planned lag. It's also only tested that it then plans for at
+  least the settings' `lag`.
 
 **Room**
 - The room ends where the leader would stop from where it was last placed, less half of
   `standstill_gap`, or just short of a stop if that's nearer. It's 0.25 s of travel less if the last
   step braked hard. With no leader and no stop, it's infinite.
 - A new gap never places the leader further off than was measured. Without one, the leader stays
-  where it was, and the follower's own travel is taken off.
+  where it was, and the follower's own travel is taken off. Allowing for the travel during a late
+  gap's `age` is only tested.
 - The room counts on no more than the leader's estimated speed, less what braking could have hidden
-  in the noise. At first sight, that estimate is the follower's own speed, and it can stay above
-  the one in `leader_estimate()` until the gaps count in full. That later estimates agree with the
-  gaps is only tested.
+  in the noise. A new leader is taken to have the follower's own speed. So for its first gaps, the
+  room may count on more speed than `leader_estimate()` shows.
 - A leader that reverses faster than noise explains takes room away, and so does a slower speed in a
   message that's believed. Which messages are believed is only tested.
 
 **Limits and stops**
 - The room is never more than the distance to a stop, or to an optional stop that it has taken,
-  whatever the gap sensor reports. It brakes hard if it's past that line, or hasn't the room to
-  react and stop there at `hard_braking` less `steepest_descent`.
+  whatever the gap sensor reports. So it brakes hard if it's past that line, or if its stopping
+  distance would take it past.
 - Limits and stops never add room. Limits, and an optional stop that hasn't been taken, take none.
   All the other rules here hold with them too.
 - An optional stop stays taken until a reading gives none, and none is taken then. When it's first
   taken is only tested, and so is keeping to a limit.
 
+**The time gap**
+
+These are about the command's `time_gap`, which it aims for. That the vehicle really keeps that gap
+is only tested.
+- It's always between the minimum and the maximum, and never shorter than the reading's choice.
+- When the choice changes, it goes straight to what the follower wants, but a longer choice never
+  shortens it, and a shorter one never lengthens it. What the follower wants is only tested, and so
+  is whether a shorter choice makes that any less.
+- A shorter choice that comes while readings are stale takes effect at the first fresh step. If
+  that step brings a longer choice, it waits for the next.
+- At every other step after the first, it widens by at most 0.1 s each second, and shrinks by at
+  most 0.02 s.
+
 **Smoothness and staleness**
-- The time gap that it aims for is always between its minimum and its maximum, and never shorter
-  than the reading's choice.
-- When the choice changes, the time gap goes straight to the one that it wants, unless that's the
-  opposite way, when it stays as it was. A shorter choice that comes while readings are stale does
-  so at the first fresh step that brings no longer choice. How wide a time gap it wants is only
-  tested.
-- At every other step after the first, the time gap widens by at most 0.1 s each second, and shrinks
-  by at most 0.02 s.
 - The acceleration keeps to `comfort_jerk`, except into or out of hard braking, and when going stale
   cuts the power.
 - Readings are stale exactly when the gap sensor's latest report is older than `stale_after`, or
@@ -371,10 +381,11 @@ depends on them:
   without braking hard or taking the drag for lag. The slower the cruise speed, the longer it takes
   to find the drag: up to 6 s after its brakes let go, for a car that's to cruise at 0.25 m/s.
 - After being held fast, it stops at least half of `standstill_gap` short of a parked leader.
-- It never passes a stop that hard braking could reach, with a gap sensor that's patchy or dead, or
-  as the road tips to `steepest_descent`. Given one early, it stops without braking hard, and waits,
-  on slopes up to half of `comfort_braking`. It stops as calmly at the nearest optional stop that it
-  takes. The distances and ambers above are enough, from 15% of the cruise speed up.
+- Unless it has misjudged its lag, it never passes a stop that hard braking could reach, with a gap
+  sensor that's patchy or dead, or as the road tips to `steepest_descent`. Given one early, it stops
+  without braking hard, and waits, on slopes up to half of `comfort_braking`. It stops as calmly at
+  the nearest optional stop that it takes. The distances and ambers above are enough, from 15% of
+  the cruise speed up.
 - It keeps within six times `speed_noise` of a limit that it was given in time, or twelve times for
   a limit that's itself below six. A car or a truck meets a late one within 0.7 s of the soonest
   that comfort allows.
