@@ -3,7 +3,7 @@
 ## 2027-01-09, at f9ac0e6
 I drove the library from a simulator of my own, and saw each bug below again with demo/line.stet.
 
-**Tried, and found sound:** 12,000 changes of choice with random settings and slopes, long runs of
+**Tried, and found sound:** about 9,000 changes of choice, with random settings and slopes, runs of
 button presses, a choice while stale, whole lines choosing at once, half-hour waits at stops on
 hills, 8 million odd readings (no NaN or panic), and 900,000 limits in one reading. Six of the
 changes of choice braked hard, for up to three steps, at a crawl and with unusual settings.
