@@ -7,6 +7,8 @@ import ./vehicle { Vehicle }
 pub data Sensors {
   gap_noise: F64 = 0.0,
   speed_noise: F64 = 0.0,
+  // What's added to each speed, besides noise.
+  speed_error: F64 = 0.0,
   // The share of gaps that are lost.
   loss: F64 = 0.0,
   // Whether each vehicle tells the next what it's doing.
@@ -68,7 +70,7 @@ pub fn Line.advance(edit self, head_acceleration: F64) {
 fn Line.sense(edit self, car: Int) -> Reading {
   leader = if car == 0 { @head_id } else { car }
   distance = @gap(car) + @sensors.gap_noise * @rng.normal()
-  speed = @cars[car].vehicle.speed + @sensors.speed_noise * @rng.normal()
+  speed = @cars[car].vehicle.speed + @sensors.speed_error + @sensors.speed_noise * @rng.normal()
   ahead: Ahead = if @rng.chance(@sensors.loss) {
     :unknown
   } else if car == 0 and not @has_head {
