@@ -586,10 +586,10 @@ spec fn can_stop(settings: Settings, speed: F64, room: F64) -> Bool {
 }
 
 // The seconds until it could brake: the wait for a next step that's as late as this one, and then
-// the lag that it plans for.
+// the lag that it plans for. Whatever it has learned, its brakes may be as slow as the settings say.
 spec fn time_to_react(follower: Follower, interval: Duration) -> F64 {
-  max(follower.settings.period, interval).float_seconds()
-    + max(follower.response.cautious_lag, 0.01)
+  lag = max(follower.response.cautious_lag, follower.settings.lag.float_seconds())
+  max(follower.settings.period, interval).float_seconds() + max(lag, 0.01)
 }
 
 // Unless it brakes hard, it has room to go on at its speed until it could brake, and then to stop

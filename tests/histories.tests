@@ -1,7 +1,10 @@
 // Stopping in time, whatever the follower went through before.
-import following { Settings }
+import following { Limit, Settings }
 import ../demo/line { Line }
-import ./helpers { ahead_by, as_stated, command_of, cruising, laden_truck, run, vehicle_of, watch }
+import ./helpers {
+  Pace, Percent, ahead_by, as_stated, command_of, cruising, fleet, laden_truck, run, slope_at,
+  vehicle_of, watch,
+}
 
 // Runs one period in which the speed reads wrong by this much.
 fn misread(edit line: Line, error: F64) {
@@ -45,6 +48,77 @@ test "a truck whose motor is quicker than its brakes stops in time" {
   line.has_head = false
   _ = run(edit line, 60s)
   expect_to_stop_within(edit line, 108.0, each(false, true))
+}
+
+// Each percentage is of the range that `go_through` gives it.
+type Event = tip(Percent) | limit(Pace) | wrong_speed(Percent) | blackout
+type History = List<(Event, Percent)> where it.size <= 6
+
+// How the vehicle differs from its settings, and how it's going when its follower is made.
+data Start { brakes: Percent, motor: Percent, speed: Percent, drive: Percent }
+
+fn share(percent: Percent) -> F64 { F64(percent) / 100.0 }
+
+fn set_off(settings: Settings, start: Start, seed: Int) -> Line {
+  var line = as_stated(settings, settings.cruise_speed * share(start.speed), 0.0, seed)
+  line.has_head = false
+  edit vehicle = line.cars[0].vehicle
+  vehicle.motor_lag = vehicle.lag * share(start.motor)
+  vehicle.lag *= 1.0 - share(start.brakes)
+  vehicle.drive = settings.comfort_acceleration * share(start.drive)
+  line
+}
+
+fn go_through(edit line: Line, event: Event, duration: Duration) {
+  settings = line.cars[0].follower.settings
+  match event {
+    :tip(tilt) => line.cars[0].vehicle.slope = slope_at(settings, tilt)
+    :limit(pace) => line.route.limits = [
+      Limit { speed: settings.cruise_speed * share(pace), start: -1e4, end: 1e5 },
+    ]
+    :wrong_speed(size) => misread(edit line, settings.cruise_speed * (2.0 * share(size) - 1.0))
+    :blackout => line.sensors.loss = 1.0
+  }
+
+  _ = run(edit line, duration)
+  line.sensors.loss = 0.0
+}
+
+// How far the first car would go, if it carried on for a while and then braked hard.
+fn distance_needed(line: Line, wait: Duration) -> F64 {
+  settings = line.cars[0].follower.settings
+  var vehicle = copy line.cars[0].vehicle
+  vehicle.advance(settings.comfort_acceleration, wait)
+  while vehicle.speed > 0.0 or vehicle.acceleration() > 0.0 {
+    vehicle.advance(-settings.hard_braking, line.period)
+  }
+
+  vehicle.position - vehicle_of(line).position
+}
+
+test "with brakes that are no slower than its setting, it stops in time after any history" (
+  start: Start,
+  history: History,
+  tilt: Percent,
+  last: (Event, Percent),
+  spare: Percent,
+  seed: u16,
+) {
+  set_time_limit(120s)
+  settings = each(fleet)
+  var line = set_off(settings, start, seed)
+  for (event, time) in history { go_through(edit line, event, time * 200ms) }
+
+  // Only `steepest_descent` covers a slope that it has had no time to find.
+  go_through(edit line, :tip(tilt), 10s)
+  if last.0 is not :tip(_) { go_through(edit line, last.0, last.1 * 50ms) }
+
+  // It takes a second gap to show that a vehicle is parked.
+  is_vehicle = each(false, true)
+  needed = distance_needed(line, if is_vehicle { max(line.period, 100ms) } else { 0s })
+  margin = if is_vehicle { settings.standstill_gap / 4.0 } else { 0.001 }
+  distance = needed + margin + vehicle_of(line).speed * share(spare) / 2.0
+  expect_to_stop_within(edit line, distance, is_vehicle)
 }
 
 // A car with this true lag, whose leader has swung for a minute and then been steady for one.
