@@ -1,10 +1,7 @@
 # Notes
 
 ## Open questions about the spec
-1. What should a shorter choice of time gap do while the readings are stale? The button is to
-   respond at once, but rule 4 says that the time gap never shrinks then. Rule 4 wins, and the time
-   gap comes down in one go at the first fresh step, so that the driver doesn't wait fifty seconds
-   for it.
+None.
 
 ## Rules that must always hold
 1. Whenever my predicted stopping distance exceeds the room available, I brake hard, whatever the
@@ -57,6 +54,8 @@
     but for rule 4. A longer choice never shortens it, and a shorter one never lengthens it.
 24. Behind a steady leader, changing my choice doesn't set off hard braking. Dropping back or
     closing in for it isn't amplifying a ripple, and a choice clears no estimates.
+25. If my brakes are no slower than my lag setting, nothing that I went through earlier makes me
+    pass a stop, or hit a parked vehicle, that I learned of in time.
 
 ## Other rules that a user would notice
 - While readings are stale, the follower brakes comfortably to a stop, even if the road was clear.
@@ -91,7 +90,8 @@
 - Ripples aren't measured while a limit or a stop calls for braking, or after a limit ends, until
   the follower is back at its gap. Merely holding a limit's speed is like holding the cruise speed.
 - The stopping distance takes an estimated downhill slope off `hard_braking`, down to a tenth of it,
-  or `steepest_descent` if that's more. The command is still `hard_braking`.
+  or `steepest_descent` if that's more. It allows for the slope being a little steeper than it seems,
+  and for some seconds after it ends. The command is still `hard_braking`.
 - With a `steepest_descent`, a waiting follower holds its brakes against that slope, as far as
   `comfort_braking` allows. It may brake hard briefly as it inches up to a parked leader.
 - With a `steepest_descent`, a new leader's gaps take longer than 0.1 s to count in full, by that
@@ -123,7 +123,8 @@
   leader's speed, but a near one counts at once toward hard braking. A second on the same side is
   believed, and the room then allows for the leader having braked since the last trusted gap, or
   being another vehicle that's as slow as the two gaps show.
-- A wild reading of the follower's own speed isn't set aside, and can set off brief hard braking.
+- A wild reading of the follower's own speed is left out of its estimates, but counts toward hard
+  braking at that step. A second in a row is believed, and still isn't taken for lag or slope.
 - The room allows for the leader having braked between its last two gaps. So with gaps that are
   seconds apart, a `max_time_gap` that's too short means hard braking even behind a steady leader.
 - A message that says the leader is slower than it looks is believed, so a false one can cause hard

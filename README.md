@@ -42,8 +42,12 @@ demo/main.stet takes eight cars through a ripple, a cut-in, fog and an emergency
 ## What goes in
 Units are metres and seconds. `Settings {}` suits a car and `Settings.cart()` a small cart, and
 src/settings.stet explains each field. Set `period`, `hard_braking` and `leader_braking` truthfully,
-since stopping in time depends on them. `lag` and the two noises are starting points. Until a change
-of speed has revealed the lag, the follower plans for only about twice `lag`, so guess long.
+since stopping in time depends on them. The two noises are starting points.
+
+**Make `lag` no shorter than that of the brakes.** Readings can't always show how quick those are, so
+the follower never plans for less, and a quicker vehicle keeps the gap that its setting needs. It
+still estimates its lag, and allows for a longer one once a change of speed has revealed it. Until
+then, it plans for only about twice `lag`.
 
 A vehicle has to deliver about the acceleration that it's given. One that delivers three times as
 much swings widely even behind a steady leader, and the time gap doesn't widen for that.
@@ -262,8 +266,6 @@ truck has `hard_braking` and `leader_braking` of 4, `comfort_braking` of 1.5, an
 
 - Raise `max_time_gap` to cover that, and any steady hill. If it's much too short, the follower
   keeps its room by braking hard, even behind a steady leader.
-- Make `lag` no shorter than the truth. A tipping road can pass for a short lag, so with a
-  `steepest_descent` the follower never plans for less than `lag`, but it may plan for just that.
 - The follower still stops at `standstill_gap`, unless a crest could roll it over 3/8 of that
   distance from a crawl. That takes a steep setting, and is worse on a rise, with a long period, or
   before the lag has been learned. A car stops about 2.2 m back with 1.5, and 2.2 to 2.8 m back
@@ -282,9 +284,7 @@ truck has `hard_braking` and `leader_braking` of 4, `comfort_braking` of 1.5, an
 These hold for any accepted settings and any series of readings.
 
 **It isn't proved that the vehicle stops in time.** The rules below rest on the follower's estimates
-of its lag, the slope and its leader, and those are only tested. The lag that it plans for can be
-far too short after a start on a downhill, a change of slope or one wild speed reading. It can then
-pass a stop or hit a parked vehicle, as REVIEWS.md shows.
+of the slope, its leader and any lag beyond the setting, and those are only tested.
 
 **Braking**
 - It brakes hard, with all of `hard_braking`, exactly when the command's `stopping_distance` exceeds
@@ -293,15 +293,15 @@ pass a stop or hit a parked vehicle, as REVIEWS.md shows.
 - Unless it's braking hard, the acceleration is within `comfort_braking` and `comfort_acceleration`.
 - Unless it's braking hard, it has room to go on at the measured speed for its reaction time, and
   then stop at `hard_braking` less `steepest_descent`. The reaction time is the lag that it plans
-  for, plus the period or the last step's length, whichever is longer.
+  for, plus the period or the last step's length, whichever is longer. Whatever it has been through,
+  that lag is at least a tenth more than the settings' `lag`.
 - Unless it's braking hard, the stopping distance is within 1 mm of what the laws of motion give for
   its estimates. It allows for speeding up during the reaction time, for the slope, and for losing
   any drag that's in doubt. This is proved for speeds from 0 to 1,000 m/s, accelerations up to 100
   m/s², reaction times up to 100 s, and braking of at least 0.01 m/s² after the slope's share.
 - With a `steepest_descent`, the stopping distance also allows for the road tipping that far at
   once. That's only tested at a crawl, which is up to four times `speed_noise`, or below the speed
-  that the slope would add during the planned lag. It's also only tested that it then plans for at
-  least the settings' `lag`.
+  that the slope would add during the planned lag.
 
 **Room**
 - The room ends where the leader would stop from where it was last placed, less half of
@@ -381,11 +381,13 @@ depends on them:
   without braking hard or taking the drag for lag. The slower the cruise speed, the longer it takes
   to find the drag: up to 6 s after its brakes let go, for a car that's to cruise at 0.25 m/s.
 - After being held fast, it stops at least half of `standstill_gap` short of a parked leader.
-- Unless it has misjudged its lag, it never passes a stop that hard braking could reach, with a gap
-  sensor that's patchy or dead, or as the road tips to `steepest_descent`. Given one early, it stops
-  without braking hard, and waits, on slopes up to half of `comfort_braking`. It stops as calmly at
-  the nearest optional stop that it takes. The distances and ambers above are enough, from 15% of
-  the cruise speed up.
+- With brakes that are no slower than `lag`, it stops short of a stop or a parked vehicle that hard
+  braking could reach, after any start, slopes, limits, blackouts and wrong speeds, and with a motor
+  that's quicker than its brakes. That's once it has been on its present slope for 10 s.
+- Nor does it pass such a stop with a gap sensor that's patchy or dead, or as the road tips to
+  `steepest_descent`. Given one early, it stops without braking hard, and waits, on slopes up to
+  half of `comfort_braking`. It stops as calmly at the nearest optional stop that it takes. The
+  distances and ambers above are enough, from 15% of the cruise speed up.
 - It keeps within six times `speed_noise` of a limit that it was given in time, or twelve times for
   a limit that's itself below six. A car or a truck meets a late one within 0.7 s of the soonest
   that comfort allows.

@@ -320,7 +320,7 @@ fn Follower.own(self, elapsed: Duration) -> Own {
     is_at_rest: @response.is_at_rest(),
     speed_noise: @response.noise(),
     lag: @response.lag(),
-    cautious_lag: @response.cautious_lag,
+    cautious_lag: @planned_lag(),
     reaction,
     drag: @response.drag(),
     drag_spread: @response.drag_spread(),
@@ -413,26 +413,34 @@ fn Follower.stopping_distance(self, command: F64, speed: F64, elapsed: Duration)
   braking.stopping_distance(speed, push, reaction, @deceleration())
 }
 
-fn Follower.reaction(self, elapsed: Duration) -> F64 {
-  braking.reaction_time(@settings, elapsed, @response.cautious_lag)
+// A quick motor, a slope or a wrong speed can all pass for quick brakes, so those are never counted
+// on. The extra tenth leaves room for noise, as it does in a lag that's been learned.
+fn Follower.planned_lag(self) -> F64 {
+  max(@response.cautious_lag, 1.1 * @settings.lag.float_seconds())
 }
 
-fn Follower.deceleration(self) -> F64 { braking.deceleration(@settings, @response.drag()) }
+fn Follower.reaction(self, elapsed: Duration) -> F64 {
+  braking.reaction_time(@settings, elapsed, @planned_lag())
+}
+
+fn Follower.deceleration(self) -> F64 {
+  braking.deceleration(@settings, @response.drag_to_brake_against())
+}
 
 // The most that the vehicle could accelerate until a command has taken effect. Once it's moving,
 // that includes a crest. Its measured speed counts too, as a crest can fool the estimate.
 fn Follower.greatest_push(self, command: F64, speed: F64, reaction: F64) -> F64 {
+  push = @response.greatest_push(command)
   is_moving = speed > 4.0 * @settings.speed_noise or not @response.may_be_standing
-  if not (is_moving and crest.is_expected(@settings)) { return @response.greatest_push(command) }
-  push = @response.greatest_push(max(command, @response.stated_drive))
+  if not (is_moving and crest.is_expected(@settings)) { return push }
   tip = crest.tip(@settings, @response.sure_drag())
-  crest.push(@settings, push, tip, speed, reaction, @response.cautious_lag)
+  crest.push(@settings, push, tip, speed, reaction, @planned_lag())
 }
 
 // How far a crest could take a follower that's barely moving.
 fn Follower.roll(self, reaction: F64) -> F64 {
   tip = crest.tip(@settings, @response.drag())
-  push = crest.push(@settings, 0.0, tip, 0.0, reaction, @response.cautious_lag)
+  push = crest.push(@settings, 0.0, tip, 0.0, reaction, @planned_lag())
   braking.stopping_distance(0.0, push, reaction, @deceleration())
 }
 
@@ -586,10 +594,14 @@ spec fn can_stop(settings: Settings, speed: F64, room: F64) -> Bool {
 }
 
 // The seconds until it could brake: the wait for a next step that's as late as this one, and then
-// the lag that it plans for. Whatever it has learned, its brakes may be as slow as the settings say.
+// the lag that it plans for.
 spec fn time_to_react(follower: Follower, interval: Duration) -> F64 {
-  lag = max(follower.response.cautious_lag, follower.settings.lag.float_seconds())
-  max(follower.settings.period, interval).float_seconds() + max(lag, 0.01)
+  max(follower.settings.period, interval).float_seconds() + max(lag_to_allow_for(follower), 0.01)
+}
+
+// Whatever it has learned, its brakes may be as slow as the settings say, and a tenth more.
+spec fn lag_to_allow_for(follower: Follower) -> F64 {
+  max(follower.response.cautious_lag, 1.1 * follower.settings.lag.float_seconds())
 }
 
 // Unless it brakes hard, it has room to go on at its speed until it could brake, and then to stop
@@ -631,16 +643,14 @@ spec fn is_its_stop(
   settings = follower.settings
   steepest = settings.steepest_descent
   slope = response.drag() + response.doubtful_drag()
-  push = if steepest > 0.0 {
-    max(response.drive(), max(command, response.stated_drive)) + slope + max(steepest - slope, 0.0)
-  } else {
-    max(response.drive(), command) + slope
-  }
-
+  usual = max(response.drive(), max(command, response.stated_drive)) + slope
+  push = if steepest > 0.0 { usual + max(steepest - slope, 0.0) } else { usual }
   time = time_to_react(follower, interval)
   brakes = settings.hard_braking
-  deceleration = max(brakes - max(response.drag(), steepest), brakes / 10.0)
-  is_past_a_crawl = speed > 4.0 * settings.speed_noise and speed >= steepest * response.cautious_lag
+  hill = max(response.drag(), response.lasting_drag) + response.hidden_descent()
+  deceleration = max(brakes - max(hill, steepest), brakes / 10.0)
+  is_past_a_crawl =
+    speed > 4.0 * settings.speed_noise and speed >= steepest * lag_to_allow_for(follower)
   if steepest == 0.0 or is_past_a_crawl {
     braking.is_textbook_stop(distance, speed, push, time, deceleration)
   }

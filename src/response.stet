@@ -4,7 +4,6 @@
 // add a slowly changing acceleration. One model runs for each of a range of lags, and each is
 // believed according to how well it has predicted the speed. Unlike a filter that adjusts a single
 // lag, this can't be trapped by a wrong guess, and it stays unsure until the command has changed.
-import ./crest
 import ./kalman { Filter }
 import ./motion { Motion }
 import ./settings { Settings, longest_lag, shortest_lag }
@@ -14,7 +13,8 @@ pub type Response {
   // Holds the models' average speed and drag. They all share its gains, which no lag affects.
   filter: Filter<2>,
   last_surprise: F64 = 0.0,
-  // The lag to plan for, in seconds.
+  was_wild: Bool = false,
+  // The longest lag that's likely, in seconds.
   pub readonly cautious_lag: F64 = 0.0,
   // What that was before anything had been learned.
   first_cautious_lag: F64 = 0.0,
@@ -27,7 +27,7 @@ pub type Response {
   // What the drive is delivering if its lag is as the settings say, whatever has been learned.
   pub readonly stated_drive: F64 = 0.0,
   // The drag, averaged over the last few seconds.
-  lasting_drag: F64 = 0.0,
+  pub readonly lasting_drag: F64 = 0.0,
 }
 
 data Model {
@@ -56,12 +56,15 @@ const misses_limit = 40.0
 // Misses are forgotten with this time constant, in seconds.
 const memory = 300.0
 
-// Beliefs swing during a first manoeuvre, when lag and drag look alike. The lag that's planned for
-// follows them with this time constant, in seconds.
+// Beliefs swing during a first manoeuvre, when lag and drag look alike. The cautious lag follows
+// them with this time constant, in seconds.
 const smoothing = 1.5
 
 // The least change of command that says anything about the lag, in m/s² for each m/s of noise.
 const least_change = 4.0
+
+// A speed is wild if it changes unexpectedly by this many times the noise.
+const wild_change = 6.0
 
 // How far the drag drifts in a second, as a share of the comfortable acceleration.
 const drag_drift = 0.04
@@ -123,6 +126,22 @@ pub fn Response.time_to_find_slope(self, settings: Settings) -> F64 {
 // the level and uphill.
 pub fn Response.descent(self) -> F64 { max(@lasting_drag - 2.0 * @drag_spread(), 0.0) }
 
+// The drag that the brakes may have to work against. The estimate dips now and then, which doesn't
+// end a hill.
+pub fn Response.drag_to_brake_against(self) -> F64 {
+  max(@drag(), @lasting_drag) + @hidden_descent()
+}
+
+// How much steeper a hill may be than it seems, which is worth metres. Noise hides some of it, and
+// so does a motor that has eased off sooner than expected.
+pub fn Response.hidden_descent(self) -> F64 {
+  eased = max(@usual_command() - max(@models[0].drive, 0.0), 0.0)
+  min(@descent(), @drag_spread() + eased * @cautious_lag / hill_time)
+}
+
+// The command, averaged over the last several seconds.
+fn Response.usual_command(self) -> F64 { @models[model_count - 1].drive }
+
 // How much of the drag could vanish at any moment, as a positive number. Standing shows only that
 // something holds the vehicle, which may be about to let go.
 pub fn Response.doubtful_drag(self) -> F64 { min(@untested_drag, max(-@drag(), 0.0)) }
@@ -133,7 +152,9 @@ pub fn Response.is_under_way(self, settings: Settings) -> Bool {
 }
 
 // The most that the vehicle could accelerate, from now until a command has taken effect.
-pub fn Response.greatest_push(self, command: F64) -> F64 { max(@drive(), command) + @sure_drag() }
+pub fn Response.greatest_push(self, command: F64) -> F64 {
+  max(@drive(), max(command, @stated_drive)) + @sure_drag()
+}
 
 // The drag that's left if all that's in doubt vanishes.
 pub fn Response.sure_drag(self) -> F64 { @drag() + @doubtful_drag() }
@@ -153,7 +174,7 @@ fn Response.longest_likely_lag(self) -> F64 {
 }
 
 // Takes in the speed that resulted from applying a command for some seconds.
-pub fn Response.update(edit self, settings: Settings, command: F64, seconds: F64, speed: F64) {
+pub fn Response.update(edit self, settings: Settings, command: F64, seconds: F64, measured: F64) {
   // The command and the drive both have to push. While only one does, the vehicle may stand with no
   // help from drag, and noise would pass for some.
   is_pushed = command + @drag() > 0.0 and @motion().acceleration > 0.0
@@ -162,11 +183,7 @@ pub fn Response.update(edit self, settings: Settings, command: F64, seconds: F64
   share = if @may_be_standing { standing_drift } else { drag_drift }
   drift = share * settings.comfort_acceleration * seconds.sqrt()
   @filter.disturb([drift * seconds / 2.0, drift])
-
-  // A fault in the models gives a run of similar surprises, so only their changes count as noise.
-  surprise = @filter.surprise(speed)
-  @filter.learn_noise(@noise() * (surprise - @last_surprise) / (2.0).sqrt())
-  @last_surprise = surprise
+  speed = @screen(settings, measured, seconds)
 
   // Standing with the brakes on says nothing about the drag. Standing while pushed shows that
   // there's more of it. Neither says anything about the lag, until the drag has been tested.
@@ -175,8 +192,8 @@ pub fn Response.update(edit self, settings: Settings, command: F64, seconds: F64
 
   // Small changes of command are mostly the follower chasing its own sensor's noise. Learning from
   // those would make the lag look shorter than it is.
-  usual_command = @models[model_count - 1].drive
-  is_telling = @is_under_way(settings) and (command - usual_command).abs() > least_change * @noise()
+  is_telling =
+    @is_under_way(settings) and (command - @usual_command()).abs() > least_change * @noise()
 
   // Forgetting leads back to the guess. Without new evidence, that's safe only if it's more
   // cautious.
@@ -197,15 +214,31 @@ pub fn Response.update(edit self, settings: Settings, command: F64, seconds: F64
   @filter.mean = @average_state()
   @cautious_lag += (@longest_likely_lag() - @cautious_lag) * (1.0 - (-seconds / smoothing).exp())
   @lasting_drag += (@drag() - @lasting_drag) * (1.0 - (-seconds / hill_time).exp())
-
-  // A change of slope can pass for a short lag. So where the road tips, one isn't counted on.
   stated_lag = settings.lag.float_seconds()
   @stated_drive += (command - @stated_drive) * (1.0 - (-seconds / stated_lag).exp())
-  if crest.is_expected(settings) { @cautious_lag = max(@cautious_lag, stated_lag) }
 
   // The filter's errors shrink by about half of its speed gain at each step, so this outlasts them.
   @untested_drag *= 1.0 - speed_gain / 3.0
   if @may_be_standing { @untested_drag = max(-@drag(), 0.0) }
+}
+
+// Learns the noise from a measured speed, and returns the speed to learn the rest from.
+fn Response.screen(edit self, settings: Settings, speed: F64, seconds: F64) -> F64 {
+  // A fault in the models gives a run of similar surprises, so only their changes count as noise.
+  surprise = @filter.surprise(speed)
+  change = @noise() * (surprise - @last_surprise)
+  excess = change.abs() - wild_change * @noise()
+  @filter.learn_noise(change / (2.0).sqrt())
+
+  // One wild speed is set aside, or it would pass for a slope or a lag.
+  was_wild = replace(edit @was_wild, excess > 0.0)
+  if @was_wild and not was_wild { return @filter.mean[0] }
+
+  // Another is believed. If no braking could explain it, it's the estimated speed that's wrong.
+  is_jump = excess > settings.hard_braking * seconds
+  if is_jump { @filter.disturb([100.0 * change, 0.0]) }
+  @last_surprise = if is_jump { 0.0 } else { surprise }
+  speed
 }
 
 fn Model.apply(edit self, command: F64, seconds: F64) {

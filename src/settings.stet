@@ -24,7 +24,8 @@ pub data Settings {
   period: Duration = 100ms,
   // Readings that are older than this are stale.
   stale_after: Duration = 500ms,
-  // A first guess at how long the vehicle takes to respond to a command.
+  // How long the vehicle takes to respond to a command. Its brakes should be no slower than this,
+  // as the follower may have had no chance to learn that they are.
   lag: Duration = 400ms,
   // The standard deviations of the two sensors' errors, when they're working well.
   gap_noise: F64 = 0.1,

@@ -24,7 +24,7 @@ fn expect_to_stop_within(edit line: Line, distance: F64, is_vehicle: Bool) {
     line.route.stop = place
   }
 
-  expect run(edit line, 40s).slowest == 0.0 and vehicle_of(line).position <= place
+  expect run(edit line, 90s).slowest == 0.0 and vehicle_of(line).position <= place
 }
 
 test "a truck that has set off down a hill stops in time" {
@@ -119,6 +119,28 @@ test "with brakes that are no slower than its setting, it stops in time after an
   margin = if is_vehicle { settings.standstill_gap / 4.0 } else { 0.001 }
   distance = needed + margin + vehicle_of(line).speed * share(spare) / 2.0
   expect_to_stop_within(edit line, distance, is_vehicle)
+}
+
+// The slope takes much of these brakes. Noise, or a quick motor that's easing off, can make it seem
+// a little gentler than it is.
+test "a car with weak brakes stops in time down a hill" {
+  (speed, history) = each(
+    (77, [(Event.blackout, 6800ms), (Event.wrong_speed(0), 0s), (Event.tip(87), 10s)][..]),
+    (
+      0,
+      [
+        (Event.tip(0), 0s),
+        (Event.wrong_speed(0), 0s),
+        (Event.blackout, 400ms),
+        (Event.tip(92), 10s),
+      ][..],
+    ),
+  )
+
+  start = Start { brakes: 0, motor: 0, speed, drive: 0 }
+  var line = set_off(Settings { hard_braking: 3.0 }, start, each(0..20))
+  for (event, duration) in history { go_through(edit line, event, duration) }
+  expect_to_stop_within(edit line, distance_needed(line, 0s) + 0.001, false)
 }
 
 // A car with this true lag, whose leader has swung for a minute and then been steady for one.
