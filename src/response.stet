@@ -228,14 +228,15 @@ fn Response.screen(edit self, settings: Settings, speed: F64, seconds: F64) -> F
   surprise = @filter.surprise(speed)
   change = @noise() * (surprise - @last_surprise)
   excess = change.abs() - wild_change * @noise()
+  is_jump = excess > settings.hard_braking * seconds
   @filter.learn_noise(change / (2.0).sqrt())
 
-  // One wild speed is set aside, or it would pass for a slope or a lag.
-  was_wild = replace(edit @was_wild, excess > 0.0)
+  // One wild speed is set aside, or it would pass for a slope or a lag. A gain that's smaller than
+  // a jump may be a crest, though, which can't wait.
+  was_wild = replace(edit @was_wild, is_jump or (excess > 0.0 and change < 0.0))
   if @was_wild and not was_wild { return @filter.mean[0] }
 
   // Another is believed. If no braking could explain it, it's the estimated speed that's wrong.
-  is_jump = excess > settings.hard_braking * seconds
   if is_jump { @filter.disturb([100.0 * change, 0.0]) }
   @last_surprise = if is_jump { 0.0 } else { surprise }
   speed
