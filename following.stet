@@ -430,6 +430,8 @@ fn Follower.deceleration(self) -> F64 {
 // The most that the vehicle could accelerate until a command has taken effect. Once it's moving,
 // that includes a crest. Its measured speed counts too, as a crest can fool the estimate.
 fn Follower.greatest_push(self, command: F64, speed: F64, reaction: F64) -> F64 {
+  claim if command.is_nan() { result.is_nan() }
+
   push = @response.greatest_push(command)
   is_moving = speed > 4.0 * @settings.speed_noise or not @response.may_be_standing
   if not (is_moving and crest.is_expected(@settings)) { return push }

@@ -10,6 +10,8 @@ import ./settings { Settings, longest_lag, shortest_lag }
 
 pub type Response {
   models: [Model; model_count],
+  // Has the least drive that the settings' lag allows, and so finds the steepest slope.
+  weakest: Model,
   // Holds the models' average speed and drag. They all share its gains, which no lag affects.
   filter: Filter<2>,
   last_surprise: F64 = 0.0,
@@ -95,7 +97,7 @@ pub fn Response.new(settings: Settings, speed: F64) -> Response {
   drag_spread = if may_be_standing { 0.0 } else { 0.3 }
   spreads = [settings.speed_noise, drag_spread * settings.comfort_acceleration]
   filter = Filter<2>.new([speed, 0.0], spreads, settings.speed_noise)
-  var response = Response { models, filter, may_be_standing }
+  var response = Response { models, weakest: models[0], filter, may_be_standing }
   response.weigh(settings)
   response.cautious_lag = response.longest_likely_lag()
   response.first_cautious_lag = response.cautious_lag
@@ -132,15 +134,12 @@ pub fn Response.drag_to_brake_against(self) -> F64 {
   max(@drag(), @lasting_drag) + @hidden_descent()
 }
 
-// How much steeper a hill may be than it seems, which is worth metres. Noise hides some of it, and
-// so does a motor that has eased off sooner than expected.
+// How much steeper a hill may be than that, which is worth metres. Noise hides some of it, and so
+// does a misjudged lag while the command changes.
 pub fn Response.hidden_descent(self) -> F64 {
-  eased = max(@usual_command() - max(@models[0].drive, 0.0), 0.0)
-  min(@descent(), @drag_spread() + eased * @cautious_lag / hill_time)
+  for_lag = max(@weakest.drag - max(@drag(), @lasting_drag), 0.0)
+  min(@descent(), 2.0 * @drag_spread() + for_lag)
 }
-
-// The command, averaged over the last several seconds.
-fn Response.usual_command(self) -> F64 { @models[model_count - 1].drive }
 
 // How much of the drag could vanish at any moment, as a positive number. Standing shows only that
 // something holds the vehicle, which may be about to let go.
@@ -179,6 +178,12 @@ pub fn Response.update(edit self, settings: Settings, command: F64, seconds: F64
   // help from drag, and noise would pass for some.
   is_pushed = command + @drag() > 0.0 and @motion().acceleration > 0.0
   for edit model in @models { model.apply(command, seconds) }
+
+  // A motor may ease off at once.
+  stated_lag = settings.lag.float_seconds()
+  @weakest.lag = if 0.0 < command < @weakest.drive { 0.0 } else { stated_lag }
+  @weakest.apply(command, seconds)
+
   @filter.predict(@average_state(), [[1.0, seconds], [0.0, 1.0]])
   share = if @may_be_standing { standing_drift } else { drag_drift }
   drift = share * settings.comfort_acceleration * seconds.sqrt()
@@ -192,19 +197,19 @@ pub fn Response.update(edit self, settings: Settings, command: F64, seconds: F64
 
   // Small changes of command are mostly the follower chasing its own sensor's noise. Learning from
   // those would make the lag look shorter than it is.
-  is_telling =
-    @is_under_way(settings) and (command - @usual_command()).abs() > least_change * @noise()
+  usual_command = @models[model_count - 1].drive
+  is_telling = @is_under_way(settings) and (command - usual_command).abs() > least_change * @noise()
 
   // Forgetting leads back to the guess. Without new evidence, that's safe only if it's more
   // cautious.
   may_forget = is_telling or @cautious_lag < @first_cautious_lag
   fading = if may_forget { (-seconds / memory).exp() } else { 1.0 }
 
-  [speed_gain, drag_gain] = @filter.gains()
+  [speed_gain, full_drag_gain] = @filter.gains()
+  drag_gain = if shows_drag { full_drag_gain } else { 0.0 }
+  _ = @weakest.correct(speed, speed_gain, drag_gain)
   for edit model in @models {
-    miss = speed - model.speed
-    model.speed += speed_gain * miss
-    if shows_drag { model.drag += drag_gain * miss }
+    miss = model.correct(speed, speed_gain, drag_gain)
     model.misses *= fading
     if is_telling { model.misses += (1.0 - speed_gain) * miss * miss }
   }
@@ -214,7 +219,6 @@ pub fn Response.update(edit self, settings: Settings, command: F64, seconds: F64
   @filter.mean = @average_state()
   @cautious_lag += (@longest_likely_lag() - @cautious_lag) * (1.0 - (-seconds / smoothing).exp())
   @lasting_drag += (@drag() - @lasting_drag) * (1.0 - (-seconds / hill_time).exp())
-  stated_lag = settings.lag.float_seconds()
   @stated_drive += (command - @stated_drive) * (1.0 - (-seconds / stated_lag).exp())
 
   // The filter's errors shrink by about half of its speed gain at each step, so this outlasts them.
@@ -248,6 +252,14 @@ fn Model.apply(edit self, command: F64, seconds: F64) {
   gained = (command + @drag) * seconds + shortfall * @lag * (1.0 - remaining)
   @speed = max(@speed + gained, 0.0)
   @drive = command + shortfall * remaining
+}
+
+// Moves toward a measured speed, and returns how far above the expected one that was.
+fn Model.correct(edit self, speed: F64, speed_gain: F64, drag_gain: F64) -> F64 {
+  miss = speed - @speed
+  @speed += speed_gain * miss
+  @drag += drag_gain * miss
+  miss
 }
 
 // Applies Bayes' rule. Old misses are judged by the present noise, so those from before the noise

@@ -121,25 +121,21 @@ test "with brakes that are no slower than its setting, it stops in time after an
   expect_to_stop_within(edit line, distance, is_vehicle)
 }
 
-// The slope takes much of these brakes. Noise, or a quick motor that's easing off, can make it seem
-// a little gentler than it is.
-test "a car with weak brakes stops in time down a hill" {
-  (speed, history) = each(
-    (77, [(Event.blackout, 6800ms), (Event.wrong_speed(0), 0s), (Event.tip(87), 10s)][..]),
-    (
-      0,
-      [
-        (Event.tip(0), 0s),
-        (Event.wrong_speed(0), 0s),
-        (Event.blackout, 400ms),
-        (Event.tip(92), 10s),
-      ][..],
-    ),
-  )
+// Each event is followed by so many fifths of a second, as above.
+const hidden_hills: List<(Percent, History)> = [
+  (77, [(:blackout, 34), (:wrong_speed(0), 0), (:tip(87), 50)]),
+  (0, [(:tip(0), 0), (:wrong_speed(0), 0), (:blackout, 2), (:tip(92), 50)]),
+  (0, [(:blackout, 2), (:tip(0), 24), (:blackout, 94), (:tip(0), 3), (:tip(97), 50)]),
+  (12, [(:tip(24), 9), (:tip(15), 74), (:tip(0), 26), (:limit(15), 10), (:tip(90), 50)]),
+]
 
+// The slope takes much of these brakes. Noise, a motor that eases off sooner than expected, or
+// brakes that let go later, can make it seem a little gentler than it is.
+test "a car with weak brakes stops in time down a hill" {
+  (speed, history) = each(hidden_hills)
   start = Start { brakes: 0, motor: 0, speed, drive: 0 }
   var line = set_off(Settings { hard_braking: 3.0 }, start, each(0..20))
-  for (event, duration) in history { go_through(edit line, event, duration) }
+  for (event, time) in history { go_through(edit line, event, time * 200ms) }
   expect_to_stop_within(edit line, distance_needed(line, 0s) + 0.001, false)
 }
 
