@@ -30,3 +30,33 @@ test "twelve trucks stay calm while their leader ripples briskly, and close up a
   _ = run(edit line, 15m)
   expect line.cars.all(car => car.command is some(it) and it.time_gap < 2600ms)
 }
+
+// The leader's speed is a percentage of the cruise speed, and its peak braking of the hardest.
+type Pace = Int where 40 <= it <= 85
+type Effort = Int where 30 <= it <= 90
+type Tenths = Int where 3 <= it <= 12
+
+test "no lasting ripple becomes a wave, however brisk" (
+  pace: Pace,
+  effort: Effort,
+  tenths: Tenths,
+  seed: u16,
+) {
+  set_time_limit(120s)
+  settings = each(laden_truck, Settings { ..laden_truck, lag: 1s }, Settings {})
+  speed = settings.cruise_speed * F64(pace) / 100.0
+  rate = F64(tenths) / 10.0
+  size = min(settings.leader_braking * F64(effort) / 100.0 / rate, speed / 2.0)
+  var line = as_stated(settings, speed, 2.0 + 2.5 * speed, seed, count: 5)
+  ripple(edit line, 5m, speed, size, rate)
+  expect_no_wave(edit line, 5m, speed, size, rate)
+}
+
+test "a follower that can't keep up with a ripple, and so is never at its gap, still widens it" {
+  var line = as_stated(Settings { lag: 100ms, min_time_gap: 500ms }, 22.5, 50.0, each(0..5))
+  ripple(edit line, 10m, 22.5, 5.0, 0.7)
+  for _ in 0..3000 {
+    ripple(edit line, 100ms, 22.5, 5.0, 0.7)
+    expect line.cars[0].command?.mode != :braking_hard
+  }
+}
