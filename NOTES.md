@@ -14,7 +14,7 @@ None.
    the estimates, even if it comes late or keeps changing.
 6. I don't run into a leader that brakes as hard as the settings allow for, however the road tips,
    up to my steepest descent. With that at 0, I allow only for the slope that I've estimated.
-7. Except at a crawl, a line of followers doesn't turn a ripple into a stop-and-go wave.
+7. Except at a crawl, a line of followers doesn't turn a lasting ripple into a wave.
 8. The identifier that comes with the gap names my leader. A radio also hears other vehicles, so I
    ignore a message from anyone else, and it doesn't change my leader.
 9. Only my gap sensor's readings can be stale. Messages are optional, so losing them isn't
@@ -104,8 +104,11 @@ None.
   braking until the noise has been learned.
 - If the lag proved short, that fades while the speed stays steady for many minutes, so the time gap
   drifts back up to its first value. A lag that proved long is kept until new evidence replaces it.
-- The ripple margin decays over minutes once the leader is calm, and far more slowly while it
-  ripples.
+- The ripple margin also grows while a ripple leaves less room to spare than a fifth of the gap, or
+  0.3 s of travel. So one hard stop by the leader widens the time gap a little, for a few minutes.
+- The ripple margin decays over minutes once the leader is calm. While it ripples, each 0.1 s of
+  margin is kept for a minute after it was last needed, and it then decays far more slowly.
+- Ripples are measured from when the follower reaches its gap, or has tried to for two minutes.
 - The gap at rest grows beyond `standstill_gap` if the gap's noise is more than a twelfth of it.
 - A waiting follower moves off only once the gap has opened by a tenth.
 - The acceleration includes a correction for the estimated slope and drag.

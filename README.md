@@ -2,8 +2,9 @@
 
 Sets a follower's acceleration to keep a time gap behind a leader, for carts on a track or vehicles
 in a traffic simulation. It estimates the leader's motion and its own vehicle's lag and drag, and
-widens the gap when measurements get poor or it finds itself amplifying ripples in speed. It also
-keeps to speed limits, stops at signals and stations, and lets the driver choose the time gap.
+widens the gap when measurements get poor or it finds itself amplifying ripples in speed, or
+nearly braking hard for them. It also keeps to speed limits, stops at signals and stations, and lets
+the driver choose the time gap.
 
 Add it to a program with `stet add PATH/TO/THIS/FOLDER local/following`. Then make one `Follower`
 for each vehicle, and call `step` once a period:
@@ -377,6 +378,9 @@ depends on them:
 - Ripples shrink along a line of ten cars, and along one of thirty with a low limit on jerk. Twenty
   that overreact make a stop-and-go wave at a fixed time gap, and damp it within minutes when they
   may adapt. At a crawl, below about 0.5 m/s for a car, a line does stop and go.
+- Five minutes into a lasting ripple that brakes at up to 90% of `leader_braking`, the fifth car or
+  truck stays within its leader's speeds, and none behind the third brakes hard. The first few may.
+  With two steps a second, a quick ripple can still set off a wave now and then.
 - From rest, it moves off and keeps up against any steady drag up to 60% of `comfort_acceleration`,
   without braking hard or taking the drag for lag. The slower the cruise speed, the longer it takes
   to find the drag: up to 6 s after its brakes let go, for a car that's to cruise at 0.25 m/s.

@@ -245,6 +245,7 @@ fn Follower.measure_ripple(edit self, reading: Reading, elapsed: Duration, deman
     wanted_gap,
     time_gap: @command.time_gap.float_seconds(),
     gap_noise: leader.noise(),
+    spare_room: @command.room - @command.stopping_distance,
     is_cruising: @command.mode is :cruising,
     is_stale: @command.is_stale,
     is_slowing_for_route: demand.is_slowing(@settings),

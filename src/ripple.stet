@@ -1,11 +1,13 @@
-// Measures whether the follower's speed ripples more than its leader's, and keeps a margin on the
-// time gap that grows while it does.
+// Measures whether the follower's speed ripples more than its leader's. It keeps a margin on the
+// time gap that grows while it does, or while a ripple brings it close to hard braking.
 
 pub type Ripple {
   // This is none unless the follower has settled behind the leader.
   swings: Swings? = none,
   // How many seconds the follower has been cruising for.
   cruised_for: F64 = 0.0,
+  // How many seconds it has been trying to reach its gap for, with nothing being measured.
+  waited_for: F64 = 0.0,
   // For how many more seconds the follower counts as moving off.
   moving_off_for: F64 = 0.0,
   // While a new choice pauses the measurement, the seconds since the follower reached its gap.
@@ -20,6 +22,8 @@ pub type Ripple {
   arriving_power: F64 = 0.0,
   // How many times larger the follower's ripple is. It's none if the leader has none to speak of.
   pub readonly gain: F64? = none,
+  // For how many more seconds the margin is kept, so long as the leader ripples.
+  holding_for: F64 = 0.0,
   // In seconds.
   pub readonly margin: F64 = 0.0,
 }
@@ -31,6 +35,8 @@ pub data Sample {
   wanted_gap: F64,
   time_gap: F64,
   gap_noise: F64,
+  // How far the room exceeded the stopping distance.
+  spare_room: F64 = F64.infinity(),
   is_cruising: Bool = false,
   is_stale: Bool = false,
   // Whether a limit or a stop is slowing the follower, which is no answer to its leader.
@@ -57,8 +63,10 @@ const power_time = 15.0
 // though, the leader has got away.
 const longest_cruise = 20.0
 
-// The follower is at its gap once that's within this share of the wanted one.
+// The follower is at its gap once that's within this share of the wanted one. Behind a ripple
+// that's too brisk to keep up with, it may never be, so it waits only this many seconds.
 const gap_tolerance = 0.05
+const longest_wait = 120.0
 
 // Only so many choices pause the measurement, and each is forgotten with this time constant, in
 // seconds. Otherwise a driver who kept choosing would hide a wave.
@@ -71,8 +79,17 @@ const decaying_gain = 0.97
 const growth = 0.03
 const calm_decay = 0.004
 
-// While the leader still ripples, the margin may be all that's holding off a wave.
+// One bout of hard braking starts a wave, however low the gain was until then. So the margin also
+// grows while a ripple leaves less room to spare than this share of the wanted gap, or these
+// seconds of travel.
+const spare_share = 0.2
+const spare_time = 0.3
+const tight_growth = 0.06
+
+// While the leader still ripples, the margin may be all that's holding off a wave. So it decays
+// slowly, and only once it hasn't been needed for this many times its own length.
 const rippling_decay = 0.0005
+const holding_ratio = 600.0
 
 pub fn Ripple.new() -> Ripple { Ripple {} }
 
@@ -88,16 +105,26 @@ pub fn Ripple.update(edit self, sample: Sample, seconds: F64, largest_margin: F6
   is_clear = is_known and @arriving_power.sqrt() > 2.0 * sample.gap_noise
   @gain = if is_clear { (@own_power / @arriving_power).sqrt() } else { none }
 
+  for_room = tight_growth * sample.tightness()
+  is_needed = @gain is some(gain) and (gain > decaying_gain or for_room > 0.0)
+  @holding_for = if is_needed { holding_ratio * @margin } else { max(@holding_for - seconds, 0.0) }
+
   // The gain outlasts the ripple that it measured, so the margin grows only during the swings.
   rate = match @gain {
-    some(gain) if gain > growing_gain => growth * min(1.0, own * own / @own_power)
-    some(gain) if gain > decaying_gain => 0.0
+    some(gain) if gain > growing_gain => max(for_room, growth * min(1.0, own * own / @own_power))
+    some(_) if is_needed or @holding_for > 0.0 => for_room
     some(_) => -rippling_decay
     none => -calm_decay
   }
 
   // A longer choice leaves less for the margin to grow into, but doesn't take any of it away.
   @margin = (@margin + rate * seconds).clamp(0.0, max(largest_margin, @margin))
+}
+
+// From 0 with room enough to spare, to 1 with none. A follower that has stopped needs none.
+fn Sample.tightness(self) -> F64 {
+  enough = max(spare_share * @wanted_gap, spare_time * @speed)
+  if @is_under_way { (1.0 - @spare_room / enough).clamp(0.0, 1.0) } else { 0.0 }
 }
 
 // Moving to a newly chosen gap isn't a ripple. Without a pause it's taken out like any other change
@@ -108,6 +135,7 @@ fn Ripple.pause_for_choice(edit self, now: Sample, seconds: F64) {
   if @recent_choices + 1.0 < most_choices {
     @swings = none
     @settling_for = 0.0
+    @waited_for = 0.0
   }
 
   @recent_choices = min(@recent_choices + 1.0, most_choices)
@@ -123,13 +151,16 @@ fn Ripple.measure_swings(edit self, now: Sample, seconds: F64) -> (F64, F64) {
   if now.is_stale or now.is_slowing_for_route or is_released or @cruised_for > longest_cruise {
     @swings = none
     @gain = none
+    @waited_for = 0.0
     return (0.0, 0.0)
   }
 
   // Closing in on a leader, or dropping back from one, isn't a ripple. Nor is catching up after a
   // first start, which unknown drag can delay. Later stops and starts count, as they may be a wave.
   edit swings = @swings else {
+    @waited_for += seconds
     is_at_gap = (now.gap - now.wanted_gap).abs() <= gap_tolerance * now.wanted_gap
+      or @waited_for > longest_wait
     if @settling_for is some(so_far) and (is_at_gap or so_far > 0.0) {
       @settling_for = so_far + seconds
 
