@@ -112,6 +112,7 @@ None.
 - The gap at rest grows beyond `standstill_gap` if the gap's noise is more than a twelfth of it.
 - A waiting follower moves off only once the gap has opened by a tenth.
 - The acceleration includes a correction for the estimated slope and drag.
+- The lag isn't learned for some seconds after a change of slope, or after starting on one.
 - A follower that has room to go but stays standing pushes harder, up to `comfort_acceleration`, for
   as long as it stands. That isn't taken for lag, and doesn't set off hard braking.
 - A standing follower pushes only as hard as it could stop from in half of its room, if all drag

@@ -384,6 +384,8 @@ depends on them:
 - From rest, it moves off and keeps up against any steady drag up to 60% of `comfort_acceleration`,
   without braking hard or taking the drag for lag. The slower the cruise speed, the longer it takes
   to find the drag: up to 6 s after its brakes let go, for a car that's to cruise at 0.25 m/s.
+- Down a slope of up to 60% of `comfort_braking`, it holds its cruise speed, even at a crawl. Starting
+  there, or coming over the crest, it first gains what the slope adds in a second or two.
 - After being held fast, it stops at least half of `standstill_gap` short of a parked leader.
 - With brakes that are no slower than `lag`, it stops short of a stop or a parked vehicle that hard
   braking could reach, after any start, slopes, limits, blackouts and wrong speeds, and with a motor

@@ -79,6 +79,10 @@ const standing_drift = 0.14
 // time constant, in seconds, to tell them apart.
 const hill_time = 3.0
 
+// The drag has changed once it's this many standard deviations from its average. Noise alone moves
+// it by about half of one.
+const slope_change = 1.5
+
 // Untested drag could pass for lag if it's more than this share of the comfortable acceleration.
 const holding_drag = 0.2
 
@@ -161,6 +165,13 @@ pub fn Response.sure_drag(self) -> F64 { @drag() + @doubtful_drag() }
 // The standard deviation of the speed sensor's error.
 pub fn Response.noise(self) -> F64 { @filter.noise }
 
+// Whether the drag has lately changed the same way in every model, which no lag could explain.
+fn Response.is_on_new_slope(self) -> Bool {
+  least = slope_change * @drag_spread()
+  @models.all(model => model.drag > @lasting_drag + least)
+    or @models.all(model => model.drag < @lasting_drag - least)
+}
+
 // In seconds.
 pub fn Response.lag(self) -> F64 { @average(model => model.log_lag).exp() }
 
@@ -196,9 +207,12 @@ pub fn Response.update(edit self, settings: Settings, command: F64, seconds: F64
   @may_be_standing = @is_at_rest() or speed <= 2.0 * @noise()
 
   // Small changes of command are mostly the follower chasing its own sensor's noise. Learning from
-  // those would make the lag look shorter than it is.
+  // those would make the lag look shorter than it is. A slope that it's still finding would make
+  // the lag look long, and it would then hardly brake against the slope.
   usual_command = @models[model_count - 1].drive
-  is_telling = @is_under_way(settings) and (command - usual_command).abs() > least_change * @noise()
+  is_telling = @is_under_way(settings)
+    and not @is_on_new_slope()
+    and (command - usual_command).abs() > least_change * @noise()
 
   // Forgetting leads back to the guess. Without new evidence, that's safe only if it's more
   // cautious.
