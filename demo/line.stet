@@ -11,9 +11,14 @@ pub data Sensors {
   speed_error: F64 = 0.0,
   // The share of gaps that are lost.
   loss: F64 = 0.0,
+  echoes: Echoes? = none,
   // Whether each vehicle tells the next what it's doing.
   has_radio: Bool = false,
 }
+
+// One gap in every `interval` is a false echo.
+pub data Echoes { interval: Int where it > 0, echo: Echo }
+pub type Echo = reads(F64) | off_by(F64)
 
 // What the route asks of every car. These are fixed places, on the same scale as their positions.
 pub data Route { limits: List<Limit> = [], stop: F64? = none, optional_stop: F64? = none }
@@ -69,7 +74,7 @@ pub fn Line.advance(edit self, head_acceleration: F64) {
 
 fn Line.sense(edit self, car: Int) -> Reading {
   leader = if car == 0 { @head_id } else { car }
-  distance = @gap(car) + @sensors.gap_noise * @rng.normal()
+  distance = @with_echoes(@gap(car) + @sensors.gap_noise * @rng.normal())
   speed = @cars[car].vehicle.speed + @sensors.speed_error + @sensors.speed_noise * @rng.normal()
   ahead: Ahead = if @rng.chance(@sensors.loss) {
     :unknown
@@ -99,6 +104,15 @@ fn Line.sense(edit self, car: Int) -> Reading {
     stop: @route.stop.map(place => place - front),
     optional_stop: @route.optional_stop.map(place => place - front),
     chosen_time_gap: @cars[car].chosen_time_gap,
+  }
+}
+
+fn Line.with_echoes(self, distance: F64) -> F64 {
+  echoes = @sensors.echoes else return distance
+  if @time / @period % echoes.interval != 0 { return distance }
+  match echoes.echo {
+    :reads(wild) => wild
+    :off_by(error) => distance + error
   }
 }
 
