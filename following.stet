@@ -326,6 +326,7 @@ fn Follower.own(self, elapsed: Duration) -> Own {
     drag: @response.drag(),
     drag_spread: @response.drag_spread(),
     descent: @response.descent(),
+    drag_to_brake_against: @response.drag_to_brake_against(),
     time_to_find_slope: @response.time_to_find_slope(@settings),
     roll: @roll(reaction),
     stopping_distance: @command.stopping_distance,

@@ -17,6 +17,8 @@ pub data Own {
   drag: F64,
   drag_spread: F64,
   descent: F64,
+  // The drag that the stopping distance allows for.
+  drag_to_brake_against: F64,
   time_to_find_slope: F64,
   // How far a crest could take it if it were barely moving.
   roll: F64,
@@ -123,7 +125,8 @@ pub fn comfortable_distance(settings: Settings, own: Own, command: F64, push: F6
   // the comfortable braking is left a tenth, but a slope that it's really on isn't.
   for_crest =
     max(settings.comfort_braking - settings.steepest_descent, settings.comfort_braking / 10.0)
-  slope = own.drag + min(own.descent, 2.0 * own.drag_spread)
+  for_noise = min(own.descent, 2.0 * own.drag_spread)
+  slope = own.drag + for_noise
   comfortable = min(settings.comfort_braking - slope, for_crest)
   if comfortable <= 0.0 { return F64.infinity() }
 
@@ -137,7 +140,7 @@ pub fn comfortable_distance(settings: Settings, own: Own, command: F64, push: F6
   speed = now.after(delay).speed
 
   // Hard braking has a reaction time of its own, and comes nearest to being needed at this speed.
-  hard = braking.deceleration(settings, slope)
+  hard = braking.deceleration(settings, own.drag_to_brake_against + for_noise)
   tightest = min(speed, own.reaction / max(1.0 / comfortable - 1.0 / hard, 0.0))
   slowing = (speed * speed - tightest * tightest) / (2.0 * comfortable)
   last = braking.stopping_distance(tightest, 0.0, own.reaction, hard)

@@ -80,6 +80,14 @@ test "any vehicle can stop comfortably at the nearest one that it takes" (
   expect rests_before(line, place, settings.standstill_gap)
 }
 
+// Its comfortable braking is all that it has, so hard braking is never far off.
+test "so can a car with weak brakes, down a hill" {
+  settings = Settings { hard_braking: 3.0 }
+  var line = cruising(settings, 15.3, each(8191, 1, 2), slope_at(settings, 99))
+  place = give_nearest(edit line)
+  expect not run(edit line, 2m).has_braked_hard and rests_before(line, place, 2.0)
+}
+
 test "so can one that's still speeding up" (moment: Percent, seed: u16) {
   settings = each(fleet)
   var line = cruising(settings, settings.cruise_speed, seed)
