@@ -56,6 +56,8 @@ None.
     closing in for it isn't amplifying a ripple, and a choice clears no estimates.
 25. If my brakes are no slower than my lag setting, nothing that I went through earlier makes me
     pass a stop, or hit a parked vehicle, that I learned of in time.
+26. A false echo between two true gaps never makes me run into the leader that I'm following. A wild
+    one neither adds room nor widens my gap at rest, but a near one counts toward hard braking.
 
 ## Other rules that a user would notice
 - While readings are stale, the follower brakes comfortably to a stop, even if the road was clear.
@@ -110,7 +112,8 @@ None.
   margin is kept for a minute after it was last needed, and it then decays far more slowly.
 - Ripples are measured from when the follower reaches its gap, or has tried to for two minutes.
 - The gap at rest grows beyond `standstill_gap` if the gap's noise is more than a twelfth of it.
-- A waiting follower moves off only once the gap has opened by a tenth.
+- A waiting follower moves off only once the gap has opened by a tenth, or by three tenths for a
+  minute after an echo.
 - The acceleration includes a correction for the estimated slope and drag.
 - The lag isn't learned for some seconds after a change of slope, or after starting on one.
 - A follower that has room to go but stays standing pushes harder, up to `comfort_acceleration`, for
@@ -123,10 +126,13 @@ None.
 - Swinging behind a steady leader needn't widen the gap, as only a leader's ripple is measured.
 - Ripples aren't measured until 8 s after a first start behind a leader. Later stops and starts
   count.
-- The same leader's gap is ignored if it's repeated or out of order. One wild gap is left out of the
-  leader's speed, but a near one counts at once toward hard braking. A second on the same side is
-  believed, and the room then allows for the leader having braked since the last trusted gap, or
-  being another vehicle that's as slow as the two gaps show.
+- The same leader's gap is ignored if it's repeated or out of order. One unexpected gap is left out
+  of the leader's speed, but a near one counts at once toward hard braking. A second on the same side
+  is believed, unless only the second is wild. The room then allows for the leader having braked
+  since the last trusted gap, or being another vehicle that's as slow as the two gaps show.
+- For a minute after an echo, a near gap that isn't wild is believed at once. A far one needs a
+  second, or a third if the second is further still.
+- A wild gap widens the time gap as a lost one does, but keeps the readings fresh.
 - A wild reading of the follower's own speed is left out of its estimates, but counts toward hard
   braking at that step. A second in a row is believed, and still isn't taken for lag or slope.
 - The room allows for the leader having braked between its last two gaps. So with gaps that are

@@ -78,6 +78,18 @@ Quicker sensors do better.
 If your sensor's gaps arrive late, give their `age`. The follower can't detect that delay, and 0.3 s
 of it is enough to make waves in a long line.
 
+**False echoes.** A gap is wild if the leader can't have got there. For a car with ten gaps a second,
+that's about 1 m from what was expected. It's about 4 m with two a second, and more for a new leader.
+Once the follower is following, a wild gap between two true ones adds no room, and doesn't count as
+noise. The limits are:
+- **Wild gaps in a row may be real,** so two on the same side are believed, even with lost gaps
+  between them. A run of far echoes can make it hit its leader, so pass `:unknown` for any gap that
+  you know to be false.
+- A near echo counts at once toward hard braking. So frequent ones slow the follower down, and can
+  hold it back from its leader.
+- An echo that isn't wild counts as noise, which widens the time gap and the gap at rest. With two
+  gaps a second or fewer, or the shortest time gaps, it can still cause a crash.
+
 A reading may also have a `message: Message { sender, speed, acceleration, age }`, which gives early
 warning of braking. One that's from another vehicle, garbled, stale or more optimistic than the gaps
 allow is ignored. It may have `limits`, a `stop` and an `optional_stop` too, as "Limits and stops"
@@ -363,6 +375,8 @@ depends on them:
   lost, late or up to 10 s apart. A car's is at most 0.2 m too long with exact sensors, and under 2
   m with ordinary noise. With exact sensors it's as close half a second after another vehicle has
   taken the leader's place, even under the same identifier.
+- With ten gaps a second or more, it stops short of its leader though up to every second gap is an
+  echo, from 20 m too near to 200 m too far for a car. Far wild gaps don't widen the gap at rest.
 - The stopping distance covers the true one down a slope, after a late step, when the power is cut,
   and when drag lets go. That's with exact sensors, and a lag that's as the settings say.
 - It stops short of a leader that brakes as hard as the settings allow, with gaps up to five times

@@ -545,6 +545,7 @@ fn Follower.plan(
       is_leader_parked: leader.seems_parked(@settings, time),
       gap: leader.gap(time),
       wanted_gap: @wanted_gap(time_gap, own.speed, reaction),
+      waiting_share: @waiting_share(leader, time),
       time_gap: time_gap.float_seconds(),
       lag: @response.lag(),
       drag: @response.drag(),
@@ -559,6 +560,15 @@ fn Follower.plan(
 
   plan = demand.before_stop(@settings, plan, @command.mode is :cruising)
   Plan { ..plan, acceleration: @against_drag(plan.acceleration, reaction, room) }
+}
+
+// How far beyond the wanted gap it holds its brakes behind a parked leader, as a share of that gap.
+// Echoes can leave it just where noise would keep moving it off. So among them, it draws closer
+// before it stops, and waits for more before it starts.
+fn Follower.waiting_share(self, leader: Leader, time: Duration) -> F64 {
+  if not leader.screen.is_wary(time) { return comfort.waiting_share }
+  is_holding = @response.drive() + @response.drag() < -0.08 * @settings.comfort_braking
+  if is_holding and @response.is_at_rest() { 3.0 * comfort.waiting_share } else { 0.0 }
 }
 
 // What to command in order to get the wanted acceleration.

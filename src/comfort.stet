@@ -16,6 +16,9 @@ pub type Mode =
 
 pub data Plan { acceleration: F64, mode: Mode }
 
+// A waiting follower moves off once the gap has opened by this share.
+pub const waiting_share = 0.1
+
 // What the follower knows as it decides how to follow. Times are in seconds.
 pub data Scene {
   own: Motion,
@@ -24,6 +27,7 @@ pub data Scene {
   is_leader_parked: Bool,
   gap: F64,
   wanted_gap: F64,
+  waiting_share: F64 = waiting_share,
   time_gap: F64,
   lag: F64,
   drag: F64,
@@ -82,7 +86,8 @@ fn to_follow(settings: Settings, scene: Scene) -> F64 {
 
   // Without the brakes on, noise would ratchet a waiting follower forward. So it moves off only
   // once the gap has opened, and not on an estimate of the leader's speed.
-  has_arrived = (scene.is_leader_parked or scene.is_at_rest) and scene.gap < 1.1 * scene.wanted_gap
+  is_near = scene.gap < (1.0 + scene.waiting_share) * scene.wanted_gap
+  has_arrived = (scene.is_leader_parked or scene.is_at_rest) and is_near
   if not has_arrived { return acceleration }
 
   // The drag can't be checked at rest, so the brakes don't count on any help from it.

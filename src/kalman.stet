@@ -87,4 +87,5 @@ pub fn Filter.learn_noise(edit self, error: F64) {
   @noise = max(@least_noise, @noise * (1.0 + noise_weight * (sample - 1.0)).sqrt())
 }
 
-fn Filter.expected_miss(self) -> F64 { (@root[0][0] * @root[0][0] + @noise * @noise).sqrt() }
+// The standard deviation of the next measurement's miss.
+pub fn Filter.expected_miss(self) -> F64 { (@root[0][0] * @root[0][0] + @noise * @noise).sqrt() }

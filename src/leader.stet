@@ -1,5 +1,6 @@
 // All that's estimated about one leader. A new leader gets a new Leader, so nothing carries over.
 import ./braking
+import ./echo { Miss, Screen }
 import ./kalman { Filter }
 import ./motion { Motion }
 import ./reading { Gap, Message }
@@ -21,9 +22,10 @@ pub type Leader {
   travelled: F64 = 0.0,
   scatter: Scatter,
   pub readonly sighting: Sighting,
+  // Where the sighting put the leader, before any nearer gap that was set aside.
+  trusted_position: F64,
   pub readonly heard: Heard? = none,
-  // How far the last gap was beyond what was expected if it was set aside, and otherwise zero.
-  outlier: F64 = 0.0,
+  pub readonly screen: Screen = Screen.new(),
   last_jump: Jump? = none,
   // The greatest age that the gap has had lately, in seconds.
   pub readonly silence: F64,
@@ -35,7 +37,7 @@ pub type Leader {
 // since. The distance is from where the follower is now.
 pub data Sighting { time: Duration, distance: F64, speed: F64, speed_spread: F64 }
 
-// A second outlier, and how far it was beyond what was expected.
+// An outlier that was believed, and how far it was beyond what was expected.
 data Jump { time: Duration, miss: F64 }
 
 pub data Heard { sent_at: Duration, motion: Motion }
@@ -81,6 +83,7 @@ pub fn Leader.new(
     first_measured_at: time - gap.age,
     scatter: Scatter.new(time - gap.age, position),
     sighting: Sighting { time: time - gap.age, distance: position, speed: own.speed, speed_spread },
+    trusted_position: position,
     silence: gap.age.float_seconds(),
   }
 
@@ -187,25 +190,20 @@ pub fn Leader.measure(edit self, settings: Settings, gap: Gap, time: Duration, o
 
   distance = position_of(gap, own)
   position = @travelled + distance
-  surprise = @filter.surprise(position)
-  if @scatter.add(@measured_at, position) is some(error) { @filter.learn_noise(error) }
-  is_outlier = surprise.abs() > outlier_surprise
-  if is_outlier {
-    // One outlier is set aside. A second on the same side means that the estimate is wrong.
-    miss = position - @filter.mean[0]
-    if miss * @outlier <= 0.0 {
-      @outlier = miss
-      @sighting.distance = min(@sighting.distance, distance)  // A near one may be real.
-      return
-    }
-
-    @allow_for_jump(settings, miss, interval)
+  miss = @miss(settings, position)
+  verdict = @screen.judge(miss, outlier_surprise * @noise(), @measured_at)
+  :believed(fallen_back) = verdict else {
+    if verdict is :noise { @learn_noise(position) }
+    @sighting.distance = min(@sighting.distance, distance)  // A near one may be real.
+    return
   }
 
-  @outlier = 0.0
+  is_outlier = miss.fit is not :close
+  @learn_noise(position)
+  if is_outlier { @allow_for_jump(settings, miss.size, fallen_back, interval) }
   @is_seen_once = false
   @filter.observe(position)
-  if not is_outlier { @allow_for_unseen_braking(settings, distance) }
+  if not is_outlier { @allow_for_unseen_braking(settings, position) }
 
   // Braking ends at rest. Otherwise the estimate would overshoot, and have the leader reversing.
   if @filter.mean[1] < 0.0 { @filter.mean[2] = max(@filter.mean[2], 0.0) }
@@ -215,12 +213,33 @@ pub fn Leader.measure(edit self, settings: Settings, gap: Gap, time: Duration, o
     speed: @shown_speed(settings),
     speed_spread: @filter.spread(1),
   }
+
+  @trusted_position = @travelled + @sighting.distance
+}
+
+fn Leader.miss(self, settings: Settings, position: F64) -> Miss {
+  size = position - @filter.mean[0]
+  beyond_noise = size.abs() - outlier_surprise * @filter.expected_miss()
+  if beyond_noise <= 0.0 { return Miss { size, fit: :close } }
+
+  // Its speed and acceleration may both have been misjudged since the last trusted gap.
+  unseen = (@measured_at - @sighting.time).float_seconds()
+  hardest = braking.leader_braking(settings) + @filter.mean[2].abs()
+  reach = (2.0 * @hidden_speed(settings) + hardest * unseen / 2.0) * unseen
+  Miss { size, fit: if beyond_noise > reach { :wild } else { :stray } }
+}
+
+fn Leader.learn_noise(edit self, position: F64) {
+  if @scatter.add(@measured_at, position) is some(error) { @filter.learn_noise(error) }
 }
 
 // Call this at the end of each step, whether or not it brought a gap.
 pub fn Leader.note_silence(edit self, settings: Settings, time: Duration, elapsed: Duration) {
+  // A wild gap is no better than silence.
+  seen_at = if @screen.has_set_aside_wild() { @sighting.time } else { @measured_at }
+
   // No time gap could allow for a longer silence, so remembering one would only delay recovery.
-  age = min(time - @measured_at, settings.max_time_gap).float_seconds()
+  age = min(time - seen_at, settings.max_time_gap).float_seconds()
   @silence = max(age, @silence * (-elapsed.float_seconds() / silence_memory).exp())
 }
 
@@ -237,7 +256,7 @@ fn Leader.shown_speed(self, settings: Settings) -> F64 {
 
 // Two gaps show only the average speed between them, and the filter expects a gentle driver. So
 // this doubts its speed enough to cover a leader that has braked hard since the last trusted gap.
-fn Leader.allow_for_unseen_braking(edit self, settings: Settings, distance: F64) {
+fn Leader.allow_for_unseen_braking(edit self, settings: Settings, position: F64) {
   unseen = (@measured_at - @sighting.time).float_seconds()
   lost = braking.leader_braking(settings) * unseen / 2.0
 
@@ -245,7 +264,7 @@ fn Leader.allow_for_unseen_braking(edit self, settings: Settings, distance: F64)
   if lost < 0.75 * @hidden_speed(settings) { return }
 
   // The last sighting was placed short by twice the noise, and the new gap may be as much too long.
-  moved = distance - @sighting.distance - 4.0 * @noise()
+  moved = position - @trusted_position - 4.0 * @noise()
   slowest = max(moved / unseen - lost, 0.0)
   wanted = (@filter.mean[1] - @hidden_speed(settings) - slowest) / 2.0
   spread = @filter.spread(1)
@@ -254,8 +273,14 @@ fn Leader.allow_for_unseen_braking(edit self, settings: Settings, distance: F64)
   }
 }
 
-// Doubts the estimate, once a second outlier has missed it on the same side as the first.
-fn Leader.allow_for_jump(edit self, settings: Settings, miss: F64, interval: Duration) {
+// Doubts the estimate, once an outlier is believed.
+fn Leader.allow_for_jump(
+  edit self,
+  settings: Settings,
+  miss: F64,
+  fallen_back: F64,
+  interval: Duration,
+) {
   // The gap may have jumped, or the leader may have been braking ever since the last trusted one.
   // Quick gaps need some doubt about the speed too, or its error is taken for acceleration.
   hardest = braking.leader_braking(settings)
@@ -265,8 +290,8 @@ fn Leader.allow_for_jump(edit self, settings: Settings, miss: F64, interval: Dur
   @filter.disturb([0.0, 0.0, hardest / 2.0])
 
   // If the second outlier fell back from the first, it may be another vehicle that's far slower.
-  fallen_back = max(@outlier - miss - outlier_surprise * @noise(), 0.0)
-  @filter.disturb([0.0, fallen_back / interval.float_seconds(), 0.0])
+  beyond_noise = max(fallen_back - outlier_surprise * @noise(), 0.0)
+  @filter.disturb([0.0, beyond_noise / interval.float_seconds(), 0.0])
 
   // Where noise hides that, a wrong speed still shows as one jump after another, the same way.
   if @last_jump is some(last) and miss * last.miss > 0.0 {

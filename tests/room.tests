@@ -139,6 +139,15 @@ test "half a second after any vehicle takes the leader's place, the room isn't o
   }
 }
 
+// Its gaps pass through the expected one, so the first looks like an echo.
+test "nor is it when a far faster vehicle pulls in a little nearer, under the same identifier" {
+  var line = settled(Settings {}, each(3.0, 9.0, 10.5))
+  line.head.speed = each(18.9, 29.1)
+  line.head.position -= 0.25 * F64(each(1..20))
+  _ = run(edit line, 500ms)
+  for _ in 0..20 { expect excess_in_step(edit line, true, 0.0) <= 0.2 }
+}
+
 test "a long `stale_after` doesn't prolong a new leader's benefit of the doubt" {
   usual = settled(Settings {}, 20.0)
   patient = settled(Settings { stale_after: 1m }, 20.0)
