@@ -95,3 +95,12 @@ test "a sensor that's really noisier still widens the time gap, even if its gaps
   _ = run(edit line, 20s)
   expect command_of(line).time_gap > 2s
 }
+
+// Once the true gap has passed through the echo, neither fits better than the other.
+test "it stops for a leader that has drawn away past a fixed echo at every second gap" {
+  var line = as_stated(Settings {}, 15.0, 26.0, each(0..20))
+  _ = run(edit line, 30s)
+  line.sensors.echoes = Echoes { interval: 2, echo: :reads(each(26.0, 28.0, 30.0)) }
+  _ = run(edit line, 8s, each(0.5, 1.5))
+  expect run(edit line, 30s, -8.0).closest >= 0.5
+}
