@@ -132,6 +132,8 @@ None.
   since the last trusted gap, or being another vehicle that's as slow as the two gaps show.
 - For a minute after an echo, a near gap that isn't wild is believed at once. A far one needs a
   second, or a third if the second is further still.
+- While every second gap is wild, and those move as a vehicle could, the room allows for either run
+  of gaps being the leader.
 - A wild gap widens the time gap as a lost one does, but keeps the readings fresh.
 - A wild reading of the follower's own speed is left out of its estimates, but counts toward hard
   braking at that step. A second in a row is believed, and still isn't taken for lag or slope.

@@ -88,7 +88,8 @@ noise. The limits are:
 - A near echo counts at once toward hard braking. So frequent ones slow the follower down, and can
   hold it back from its leader.
 - An echo that isn't wild counts as noise, which widens the time gap and the gap at rest. With two
-  gaps a second or fewer, or the shortest time gaps, it can still cause a crash.
+  gaps a second or fewer, or the shortest time gaps, it can still cause a crash. So, rarely, can a
+  fixed echo at every second gap, just as the true gap passes through it.
 
 A reading may also have a `message: Message { sender, speed, acceleration, age }`, which gives early
 warning of braking. One that's from another vehicle, garbled, stale or more optimistic than the gaps

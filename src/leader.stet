@@ -26,6 +26,7 @@ pub type Leader {
   trusted_position: F64,
   pub readonly heard: Heard? = none,
   pub readonly screen: Screen = Screen.new(),
+  rival: Rival? = none,
   last_jump: Jump? = none,
   // The greatest age that the gap has had lately, in seconds.
   pub readonly silence: F64,
@@ -36,6 +37,13 @@ pub type Leader {
 // What the last trusted gap showed. It isn't extrapolated, as the leader may have been braking
 // since. The distance is from where the follower is now.
 pub data Sighting { time: Duration, distance: F64, speed: F64, speed_spread: F64 }
+
+// The last wild gap that was set aside. It has a speed if there was another two gaps before it, and
+// a vehicle could have moved from one to the other.
+data Rival { time: Duration, position: F64, speed: F64?, gaps_since: Int = 0 }
+
+// A rival is kept for this many gaps, so that the estimate can catch up if the rival was true.
+const rival_gaps = 6
 
 // An outlier that was believed, and how far it was beyond what was expected.
 data Jump { time: Duration, miss: F64 }
@@ -192,9 +200,11 @@ pub fn Leader.measure(edit self, settings: Settings, gap: Gap, time: Duration, o
   position = @travelled + distance
   miss = @miss(settings, position)
   verdict = @screen.judge(miss, outlier_surprise * @noise(), @measured_at)
+  @rival = @next_rival(settings, position)
   :believed(fallen_back) = verdict else {
     if verdict is :noise { @learn_noise(position) }
     @sighting.distance = min(@sighting.distance, distance)  // A near one may be real.
+    @allow_for_rival(settings)
     return
   }
 
@@ -215,6 +225,35 @@ pub fn Leader.measure(edit self, settings: Settings, gap: Gap, time: Duration, o
   }
 
   @trusted_position = @travelled + @sighting.distance
+  @allow_for_rival(settings)
+}
+
+fn Leader.next_rival(self, settings: Settings, position: F64) -> Rival? {
+  if not @screen.has_set_aside_wild() {
+    last = try @rival
+    if last.gaps_since >= rival_gaps { return none }
+    return Rival { ..last, gaps_since: last.gaps_since + 1 }
+  }
+
+  var rival = Rival { time: @measured_at, position, speed: none }
+  if @rival is some(last) and last.gaps_since == 1 {
+    speed = (position - last.position) / (@measured_at - last.time).float_seconds()
+    if speed > -@hidden_speed(settings) { rival.speed = max(speed, 0.0) }
+  }
+
+  rival
+}
+
+// When every second gap is wild, it may be the others that are the echoes. So the sighting leaves
+// no more room than either would.
+fn Leader.allow_for_rival(edit self, settings: Settings) {
+  rival = @rival else return
+  speed = rival.speed else return
+  distance = rival.position - @travelled
+  beyond = max(distance - @sighting.distance, 0.0)
+  to_stop_there = (speed * speed + 2.0 * braking.leader_braking(settings) * beyond).sqrt()
+  @sighting.distance = min(@sighting.distance, distance)
+  @sighting.speed = min(@sighting.speed, to_stop_there)
 }
 
 fn Leader.miss(self, settings: Settings, position: F64) -> Miss {
