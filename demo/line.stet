@@ -12,6 +12,10 @@ pub data Sensors {
   // The share of gaps that are lost.
   loss: F64 = 0.0,
   echoes: Echoes? = none,
+  // How old each gap is when it arrives. This has to be a whole number of periods.
+  age: Duration = 0s,
+  // The longest gap that can be seen.
+  range: F64 = F64.infinity(),
   // Whether each vehicle tells the next what it's doing.
   has_radio: Bool = false,
 }
@@ -28,6 +32,8 @@ pub data Car {
   follower: Follower,
   chosen_time_gap: Duration? = none,
   command: Command? = none,
+  // The true gaps that the sensor has yet to report, oldest first.
+  late_gaps: List<F64> = [],
 }
 
 // Vehicles have no length here, so a gap is the difference between two positions.
@@ -74,14 +80,15 @@ pub fn Line.advance(edit self, head_acceleration: F64) {
 
 fn Line.sense(edit self, car: Int) -> Reading {
   leader = if car == 0 { @head_id } else { car }
-  distance = @with_echoes(@gap(car) + @sensors.gap_noise * @rng.normal())
+  gap = @late_gap(car)
+  distance = @with_echoes(gap + @sensors.gap_noise * @rng.normal())
   speed = @cars[car].vehicle.speed + @sensors.speed_error + @sensors.speed_noise * @rng.normal()
   ahead: Ahead = if @rng.chance(@sensors.loss) {
     :unknown
-  } else if car == 0 and not @has_head {
+  } else if (car == 0 and not @has_head) or gap > @sensors.range {
     :clear
   } else {
-    :gap(Gap { leader, distance })
+    :gap(Gap { leader, distance, age: @sensors.age })
   }
 
   message = Message {
@@ -105,6 +112,17 @@ fn Line.sense(edit self, car: Int) -> Reading {
     optional_stop: @route.optional_stop.map(place => place - front),
     chosen_time_gap: @cars[car].chosen_time_gap,
   }
+}
+
+// The true gap as it was `age` ago. Before the line's first step, every vehicle held its speed.
+fn Line.late_gap(edit self, car: Int) -> F64 {
+  gap = @gap(car)
+  if @sensors.age == 0s { return gap }
+  opening = (@leader_of(car).speed - @cars[car].vehicle.speed) * @period.float_seconds()
+  steps = @sensors.age / @period
+  edit gaps = @cars[car].late_gaps
+  while gaps.size <= steps { gaps.push(gap - opening * F64(steps - gaps.size)) }
+  gaps.remove(0)
 }
 
 fn Line.with_echoes(self, distance: F64) -> F64 {
