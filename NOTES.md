@@ -14,7 +14,8 @@ None.
    the estimates, even if it comes late or keeps changing.
 6. I don't run into a leader that brakes as hard as the settings allow for, however the road tips,
    up to my steepest descent. With that at 0, I allow only for the slope that I've estimated.
-7. Except at a crawl, a line of followers doesn't turn a lasting ripple into a wave.
+7. Except at a crawl, a line of followers doesn't turn a lasting ripple into a wave, or make one
+   from late gaps whose age is given.
 8. The identifier that comes with the gap names my leader. A radio also hears other vehicles, so I
    ignore a message from anyone else, and it doesn't change my leader.
 9. Only my gap sensor's readings can be stale. Messages are optional, so losing them isn't
@@ -92,8 +93,8 @@ None.
 - Ripples aren't measured while a limit or a stop calls for braking, or after a limit ends, until
   the follower is back at its gap. Merely holding a limit's speed is like holding the cruise speed.
 - The stopping distance takes an estimated downhill slope off `hard_braking`, down to a tenth of it,
-  or `steepest_descent` if that's more. It allows for the slope being a little steeper than it seems,
-  and for some seconds after it ends. The command is still `hard_braking`.
+  or `steepest_descent` if that's more. It allows for the slope being a little steeper than it
+  seems, and for some seconds after it ends. The command is still `hard_braking`.
 - With a `steepest_descent`, a waiting follower holds its brakes against that slope, as far as
   `comfort_braking` allows. It may brake hard briefly as it inches up to a parked leader.
 - With a `steepest_descent`, a new leader's gaps take longer than 0.1 s to count in full, by that
@@ -127,13 +128,16 @@ None.
 - Ripples aren't measured until 8 s after a first start behind a leader. Later stops and starts
   count.
 - The same leader's gap is ignored if it's repeated or out of order. One unexpected gap is left out
-  of the leader's speed, but a near one counts at once toward hard braking. A second on the same side
-  is believed, unless only the second is wild. The room then allows for the leader having braked
-  since the last trusted gap, or being another vehicle that's as slow as the two gaps show.
+  of the leader's speed, but a near one counts at once toward hard braking. A second on the same
+  side is believed, unless only the second is wild. The room then allows for the leader having
+  braked since the last trusted gap, or being another vehicle that's as slow as the two gaps show.
 - For a minute after an echo, a near gap that isn't wild is believed at once. A far one needs a
   second, or a third if the second is further still.
 - While every second gap is wild, and those move as a vehicle could, the room allows for either run
   of gaps being the leader.
+- With late gaps, the follower answers its leader that much later, and doesn't guess what it has
+  done since. `leader_estimate()` does guess, so it's noisier. The follower is taken to have held
+  its speed before its first step.
 - A wild gap widens the time gap as a lost one does, but keeps the readings fresh.
 - A wild reading of the follower's own speed is left out of its estimates, but counts toward hard
   braking at that step. A second in a row is believed, and still isn't taken for lag or slope.

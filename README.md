@@ -45,8 +45,8 @@ Units are metres and seconds. `Settings {}` suits a car and `Settings.cart()` a 
 src/settings.stet explains each field. Set `period`, `hard_braking` and `leader_braking` truthfully,
 since stopping in time depends on them. The two noises are starting points.
 
-**Make `lag` no shorter than that of the brakes.** Readings can't always show how quick those are, so
-the follower never plans for less, and a quicker vehicle keeps the gap that its setting needs. It
+**Make `lag` no shorter than that of the brakes.** Readings can't always show how quick those are,
+so the follower never plans for less, and a quicker vehicle keeps the gap that its setting needs. It
 still estimates its lag, and allows for a longer one once a change of speed has revealed it. Until
 then, it plans for only about twice `lag`.
 
@@ -75,13 +75,22 @@ with a `steepest_descent`), noise counts again. When a vehicle pulls in 32 m ahe
 m/s, that sets off brief hard braking in about 1 run of 100 at ten gaps a second, and at 28 m in 14.
 Quicker sensors do better.
 
-If your sensor's gaps arrive late, give their `age`. The follower can't detect that delay, and 0.3 s
-of it is enough to make waves in a long line.
+**Late gaps.** If your sensor's gaps arrive late, give their `age`. **Late gaps with no age can
+cause a crash,** as the follower can't detect the delay, and 0.3 s of it is enough to make waves in
+a long line. With their true age, it follows about as calmly as it does on prompt ones. The limits
+are:
+- **The age can be up to 2 s.** Older gaps are accepted, but the follower may not remember how it
+  has moved since, and can then make waves or crash.
+- `stale_after` has to be longer than the age, by at least the time between gaps.
+- The time gap widens by the age, so `max_time_gap` has to allow for that. A car whose gaps are 2 s
+  old keeps 3.5 to 3.8 s.
+- Ages that vary widely act like lost gaps. They keep the time gap changing, and so the speeds along
+  a line wander.
 
-**False echoes.** A gap is wild if the leader can't have got there. For a car with ten gaps a second,
-that's about 1 m from what was expected. It's about 4 m with two a second, and more for a new leader.
-Once the follower is following, a wild gap between two true ones adds no room, and doesn't count as
-noise. The limits are:
+**False echoes.** A gap is wild if the leader can't have got there. For a car with ten gaps a
+second, that's about 1 m from what was expected. It's about 4 m with two a second, and more for a
+new leader. Once the follower is following, a wild gap between two true ones adds no room, and
+doesn't count as noise. The limits are:
 - **Wild gaps in a row may be real,** so two on the same side are believed, even with lost gaps
   between them. A run of far echoes can make it hit its leader, so pass `:unknown` for any gap that
   you know to be false.
@@ -376,6 +385,9 @@ depends on them:
   lost, late or up to 10 s apart. A car's is at most 0.2 m too long with exact sensors, and under 2
   m with ordinary noise. With exact sensors it's as close half a second after another vehicle has
   taken the leader's place, even under the same identifier.
+- With gaps that are up to 2 s old, as their age says, a line makes no wave and a ripple shrinks
+  along it. A follower draws up calmly behind a parked vehicle, and stops short of a leader that
+  brakes its hardest.
 - With ten gaps a second or more, it stops short of its leader though up to every second gap is an
   echo, from 20 m too near to 200 m too far for a car. Far wild gaps don't widen the gap at rest.
 - The stopping distance covers the true one down a slope, after a late step, when the power is cut,
@@ -399,8 +411,8 @@ depends on them:
 - From rest, it moves off and keeps up against any steady drag up to 60% of `comfort_acceleration`,
   without braking hard or taking the drag for lag. The slower the cruise speed, the longer it takes
   to find the drag: up to 6 s after its brakes let go, for a car that's to cruise at 0.25 m/s.
-- Down a slope of up to 60% of `comfort_braking`, it holds its cruise speed, even at a crawl. Starting
-  there, or coming over the crest, it first gains what the slope adds in a second or two.
+- Down a slope of up to 60% of `comfort_braking`, it holds its cruise speed, even at a crawl.
+  Starting there, or coming over the crest, it first gains what the slope adds in a second or two.
 - After being held fast, it stops at least half of `standstill_gap` short of a parked leader.
 - With brakes that are no slower than `lag`, it stops short of a stop or a parked vehicle that hard
   braking could reach, after any start, slopes, limits, blackouts and wrong speeds, and with a motor

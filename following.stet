@@ -11,6 +11,7 @@ import ./src/comfort { Plan, Scene }
 import ./src/crest
 import ./src/leader { Leader, Sighting }
 import ./src/motion { Motion }
+import ./src/odometer { Odometer }
 import ./src/reading as readings
 import ./src/response { Response }
 import ./src/ripple { Sample }
@@ -66,6 +67,7 @@ pub type Follower {
   command: Command,
   choice: Choice,
   response: Response,
+  odometer: Odometer = Odometer.new(0.0),
   leader: Leader? = none,
   // When the sensor last found the road clear. This matters only while there's no leader.
   clear_at: Duration? = none,
@@ -197,33 +199,37 @@ pub fn Follower.leader_estimate(self) -> LeaderEstimate? {
 }
 
 fn Follower.estimate_self(edit self, reading: Reading, elapsed: Duration) {
-  claim identical(self, Follower { ..old self, response: @response })
+  claim identical(self, Follower { ..old self, response: @response, odometer: @odometer })
+  claim identical(@odometer.speed, reading.speed)
 
   if @time is none {
     @response = Response.new(@settings, reading.speed)
+    @odometer = Odometer.new(reading.speed)
   } else {
     @response.update(@settings, @command.acceleration, elapsed.float_seconds(), reading.speed)
+    @odometer.advance(elapsed.float_seconds(), reading.speed)
   }
 }
 
 fn Follower.estimate_leader(edit self, reading: Reading, elapsed: Duration, demand: Demand) {
+  proved require identical(@odometer.speed, reading.speed)
+
   claim identical(self, Follower { ..old self, leader: @leader, clear_at: @clear_at })
   claim follows_the_gaps(old self, self, reading, elapsed)
   claim keeps_track_of_time(old self, self, reading)
   claim keeps_leaders_apart(old self, self, reading)
   claim hears_only_its_leader(old self, self, reading)
 
-  own = @measured_motion(reading)
   match reading.ahead {
     :clear => {
       @leader = none
       @clear_at = reading.time
     }
     :gap(gap) if @leader?.id != gap.leader =>
-      @leader = Leader.new(@settings, gap, reading.message, reading.time, own)
+      @leader = Leader.new(@settings, gap, reading.message, reading.time, @odometer)
     :gap(_) | :unknown => if edit @leader is some(leader) {
       leader.approach((@speed + reading.speed) / 2.0 * elapsed.float_seconds())
-      if reading.ahead is :gap(gap) { leader.measure(@settings, gap, reading.time, own) }
+      if reading.ahead is :gap(gap) { leader.measure(@settings, gap, reading.time, @odometer) }
       leader.hear(reading.message, reading.time)
       leader.note_silence(@settings, reading.time, elapsed)
       @measure_ripple(reading, elapsed, demand)
@@ -237,13 +243,15 @@ fn Follower.measure_ripple(edit self, reading: Reading, elapsed: Duration, deman
   claim identical(@leader?.sighting, (old @leader)?.sighting)
   claim identical(@leader?.heard, (old @leader)?.heard)
 
-  wanted_gap = @wanted_gap(@command.time_gap, reading.speed, @reaction(elapsed))
+  delay = @delay(@command.time_gap, @choice.time_gap, @reaction(elapsed))
+  time_gap = @command.time_gap - delay
+  wanted_gap = @wanted_gap(time_gap, reading.speed, @reaction(elapsed))
   edit leader = @leader else return
   sample = Sample {
     speed: reading.speed,
-    gap: leader.gap(reading.time),
+    gap: leader.gap(reading.time - delay),
     wanted_gap,
-    time_gap: @command.time_gap.float_seconds(),
+    time_gap: time_gap.float_seconds(),
     gap_noise: leader.noise(),
     spare_room: @command.room - @command.stopping_distance,
     is_cruising: @command.mode is :cruising,
@@ -268,12 +276,9 @@ fn Follower.next_choice(self, reading: Reading, elapsed: Duration) -> Choice {
 
 fn Follower.is_off_its_gap(self, time: Duration, elapsed: Duration) -> Bool {
   leader = @leader else return false
-  wanted = @wanted_gap(@command.time_gap, @response.motion().speed, @reaction(elapsed))
-  (leader.gap(time) - wanted).abs() > 0.01 * wanted
-}
-
-fn Follower.measured_motion(self, reading: Reading) -> Motion {
-  Motion { ..@response.motion(), speed: reading.speed }
+  delay = @delay(@command.time_gap, @choice.time_gap, @reaction(elapsed))
+  wanted = @wanted_gap(@command.time_gap - delay, @response.motion().speed, @reaction(elapsed))
+  (leader.gap(time - delay) - wanted).abs() > 0.01 * wanted
 }
 
 // What the route asks for. It depends on the follower's own motion, and never on its leader.
@@ -369,7 +374,7 @@ fn Follower.decide(
   plan = if is_stale {
     Plan { acceleration: -@settings.comfort_braking, mode: :reopening }
   } else {
-    @plan(reading.time, time_gap, reaction, room, demand, choice.is_adjusting)
+    @plan(reading.time, time_gap, reaction, room, demand, choice)
   }
 
   // A blind follower stops accelerating at once, however that jerks.
@@ -497,7 +502,24 @@ fn Follower.next_time_gap(
 fn Follower.wanted_time_gap(self, chosen: Duration, reaction: F64) -> Duration {
   require chosen <= @settings.max_time_gap
 
-  conditions = Conditions {
+  time_gaps.allowed(@settings, chosen, time_gaps.wanted(@settings, @conditions(chosen, reaction)))
+}
+
+// Guessing what the leader has done since a late gap would amplify ripples and noise. So it follows
+// the leader as it was this long ago, at a time gap that's as much shorter. That takes only what
+// the time gap has to spare, which is all of the gap's age once it has widened for that.
+fn Follower.delay(self, time_gap: Duration, chosen: Duration, reaction: F64) -> Duration {
+  require chosen <= @settings.max_time_gap
+
+  lateness = @leader?.lateness else 0s
+  if lateness == 0s { return 0s }
+  prompt = Conditions { ..@conditions(chosen, reaction), silence: 0.0, ripple_margin: 0.0 }
+  needed = time_gaps.allowed(@settings, chosen, time_gaps.wanted(@settings, prompt))
+  min(lateness, max(time_gap - needed, 0s))
+}
+
+fn Follower.conditions(self, chosen: Duration, reaction: F64) -> Conditions {
+  Conditions {
     chosen: chosen.float_seconds(),
     speed: @response.motion().speed,
     reaction,
@@ -508,8 +530,6 @@ fn Follower.wanted_time_gap(self, chosen: Duration, reaction: F64) -> Duration {
     silence: @leader?.silence else 0.0,
     ripple_margin: if @leader is some(leader) { leader.ripple.margin } else { 0.0 },
   }
-
-  time_gaps.allowed(@settings, chosen, time_gaps.wanted(@settings, conditions))
 }
 
 fn Follower.wanted_gap(self, time_gap: Duration, speed: F64, reaction: F64) -> F64 {
@@ -527,8 +547,10 @@ fn Follower.plan(
   reaction: F64,
   room: F64,
   demand: Demand,
-  is_adjusting: Bool,
+  choice: Choice,
 ) -> Plan {
+  require choice.time_gap <= @settings.max_time_gap
+
   claim result.mode != :braking_hard
 
   own = @response.motion()
@@ -538,21 +560,22 @@ fn Follower.plan(
   }
 
   if @leader is some(leader) {
+    delay = @delay(time_gap, choice.time_gap, reaction)
     scene = Scene {
       own,
       is_at_rest: @response.is_at_rest(),
-      leader: leader.motion(@settings, time),
-      is_leader_parked: leader.seems_parked(@settings, time),
-      gap: leader.gap(time),
-      wanted_gap: @wanted_gap(time_gap, own.speed, reaction),
+      leader: leader.motion(@settings, time, delay),
+      is_leader_parked: leader.seems_parked(@settings, time, delay),
+      gap: leader.gap(time - delay),
+      wanted_gap: @wanted_gap(time_gap - delay, own.speed, reaction),
       waiting_share: @waiting_share(leader, time),
-      time_gap: time_gap.float_seconds(),
+      time_gap: (time_gap - delay).float_seconds(),
       lag: @response.lag(),
       drag: @response.drag(),
       descent: @response.descent(),
       reaction,
       for_limits: demand.for_limits,
-      is_adjusting,
+      is_adjusting: choice.is_adjusting,
     }
 
     plan = comfort.behind_leader(@settings, scene, @command.mode)
@@ -841,7 +864,7 @@ spec fn keeps_leaders_apart(before: Follower, after: Follower, reading: Reading)
     :gap(gap) => after.leader is some(leader)
       and leader.id == gap.leader
       and if before.leader?.id != gap.leader {
-        own = Motion { ..after.response.motion(), speed: reading.speed }
+        own = after.odometer
         identical(leader, Leader.new(after.settings, gap, reading.message, reading.time, own))
       }
   }

@@ -3,6 +3,7 @@ import ./braking
 import ./echo { Miss, Screen }
 import ./kalman { Filter }
 import ./motion { Motion }
+import ./odometer { Odometer }
 import ./reading { Gap, Message }
 import ./ripple { Ripple }
 import ./scatter { Scatter }
@@ -14,6 +15,8 @@ pub type Leader {
   // where the follower was when it first saw this leader.
   filter: Filter<3>,
   pub readonly measured_at: Duration,
+  // How old that gap was when it arrived.
+  pub readonly lateness: Duration,
   first_seen_at: Duration,
   first_measured_at: Duration,
   // Whether its speed is still the guess that it matches the follower's.
@@ -72,7 +75,7 @@ pub fn Leader.new(
   gap: Gap,
   message: Message?,
   time: Duration,
-  own: Motion,
+  own: Odometer,
 ) -> Leader {
   require settings.cruise_speed > 0.0
 
@@ -87,6 +90,7 @@ pub fn Leader.new(
     id: gap.leader,
     filter: Filter<3>.new([position, own.speed, 0.0], spreads, settings.gap_noise),
     measured_at: time - gap.age,
+    lateness: gap.age,
     first_seen_at: time,
     first_measured_at: time - gap.age,
     scatter: Scatter.new(time - gap.age, position),
@@ -99,13 +103,15 @@ pub fn Leader.new(
   leader
 }
 
+// How far it is from where the follower is now to where the leader was, or is, at a time.
 pub fn Leader.gap(self, time: Duration) -> F64 {
   since = @measured_motion().distance_in_next((time - @measured_at).float_seconds())
   @filter.mean[0] + since - @travelled
 }
 
-pub fn Leader.motion(self, settings: Settings, time: Duration) -> Motion {
-  @announced_motion(settings, time) else @observed_motion(time)
+// Without a message, this is the motion that the gaps show for `delay` ago.
+pub fn Leader.motion(self, settings: Settings, time: Duration, delay: Duration = 0s) -> Motion {
+  @announced_motion(settings, time) else @observed_motion(time - delay)
 }
 
 // The motion that the leader's last message gives, if that's fresh and believable. Messages stay
@@ -137,7 +143,7 @@ pub fn Leader.sure_speed(self, settings: Settings, time: Duration) -> F64 {
   // braking. A quick sensor needs that for as long as a slower one, though its gaps go stale
   // sooner.
   is_new = time - @first_seen_at <= max(settings.stale_after, 2 * telling_span)
-    and @sighting.time - @first_seen_at <= settling_time
+    and @sighting.time - @first_measured_at <= settling_time
   doubt = @hidden_speed(settings) + if is_new { 0.0 } else { 2.0 * @sighting.speed_spread }
   var speed = if @sighting.speed >= 0.0 {
     max(@sighting.speed - doubt, 0.0)
@@ -154,13 +160,14 @@ pub fn Leader.sure_speed(self, settings: Settings, time: Duration) -> F64 {
 pub fn Leader.noise(self) -> F64 { @filter.noise }
 
 // Whether the leader's speed is too small to tell from noise.
-pub fn Leader.seems_parked(self, settings: Settings, time: Duration) -> Bool {
+pub fn Leader.seems_parked(self, settings: Settings, time: Duration, delay: Duration) -> Bool {
   if @announced_motion(settings, time) is some(announced) {
     return announced.speed.abs() <= 2.0 * settings.speed_noise
   }
 
   // A new leader's spread is wide, which is no reason to think that it's parked.
-  @observed_motion(time).speed.abs() <= min(2.0 * @filter.spread(1), @hidden_speed(settings))
+  speed = @observed_motion(time - delay).speed
+  speed.abs() <= min(2.0 * @filter.spread(1), @hidden_speed(settings))
 }
 
 // Keeps a message if it's this leader's latest.
@@ -181,7 +188,7 @@ pub fn Leader.approach(edit self, distance: F64) {
   @sighting.distance -= distance
 }
 
-pub fn Leader.measure(edit self, settings: Settings, gap: Gap, time: Duration, own: Motion) {
+pub fn Leader.measure(edit self, settings: Settings, gap: Gap, time: Duration, own: Odometer) {
   claim @id == old @id and @measured_at == max(old @measured_at, time - gap.age)
   claim identical(@heard, old @heard)
   claim if time - gap.age <= old @measured_at {
@@ -194,6 +201,7 @@ pub fn Leader.measure(edit self, settings: Settings, gap: Gap, time: Duration, o
   if time - gap.age <= @measured_at { return }
   interval = time - gap.age - @measured_at
   @measured_at = time - gap.age
+  @lateness = gap.age
   @predict(settings, interval.float_seconds())
 
   distance = position_of(gap, own)
@@ -367,7 +375,7 @@ fn Leader.measured_motion(self) -> Motion {
 
 // Where the leader was when the gap was measured, from where the follower is now. The follower
 // can't have reversed since, whatever noise says.
-fn position_of(gap: Gap, own: Motion) -> F64 {
+fn position_of(gap: Gap, own: Odometer) -> F64 {
   gap.distance - max(own.distance_in_last(gap.age.float_seconds()), 0.0)
 }
 
@@ -378,7 +386,7 @@ pub spec fn is_cautious(leader: Leader, settings: Settings, time: Duration, spee
   seen = leader.sighting
   hardest = max(settings.leader_braking, settings.hard_braking)
   unnoticed = hardest * (4.0 * leader.noise() / hardest).sqrt()
-  is_settled = seen.time - leader.first_seen_at > 500ms
+  is_settled = seen.time - leader.first_measured_at > 500ms
   highest = if seen.speed >= 0.0 {
     max(seen.speed - (unnoticed + if is_settled { 2.0 * seen.speed_spread } else { 0.0 }), 0.0)
   } else {

@@ -13,15 +13,10 @@ pub fn Motion.distance_in_next(self, seconds: F64) -> F64 {
   (@speed + @acceleration * moving / 2.0) * moving
 }
 
-pub fn Motion.distance_in_last(self, seconds: F64) -> F64 {
-  Motion { speed: @speed, acceleration: -@acceleration }.distance_in_next(seconds)
-}
-
 fn Motion.stops_within(self, seconds: F64) -> Bool {
   @speed >= 0.0 and @speed + @acceleration * seconds < 0.0
 }
 
 expect Motion { speed: 4.0, acceleration: -2.0 }.distance_in_next(1.0) == 3.0
 expect Motion { speed: 4.0, acceleration: -2.0 }.distance_in_next(9.0) == 4.0
-expect Motion { speed: 4.0, acceleration: -2.0 }.distance_in_last(1.0) == 5.0
 expect Motion { speed: 4.0, acceleration: -2.0 }.after(9.0).speed == 0.0
