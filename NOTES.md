@@ -62,6 +62,7 @@ None.
 
 ## Other rules that a user would notice
 - While readings are stale, the follower brakes comfortably to a stop, even if the road was clear.
+  On a slope that's steeper than `comfort_braking`, that doesn't slow it.
 - The limit on jerk gives way when hard braking starts or ends, and when going stale cuts the power.
 - By itself, the time gap widens by at most 0.1 s each second, and shrinks by at most 0.02 s. When a
   whole line widens at once, as in fog, its tail slows markedly while the line stretches.

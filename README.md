@@ -2,9 +2,9 @@
 
 Sets a follower's acceleration to keep a time gap behind a leader, for carts on a track or vehicles
 in a traffic simulation. It estimates the leader's motion and its own vehicle's lag and drag, and
-widens the gap when measurements get poor or it finds itself amplifying ripples in speed, or
-nearly braking hard for them. It also keeps to speed limits, stops at signals and stations, and lets
-the driver choose the time gap.
+widens the gap when measurements get poor or it finds itself amplifying ripples in speed, or nearly
+braking hard for them. It also keeps to speed limits, stops at signals and stations, and lets the
+driver choose the time gap.
 
 Add it to a program with `stet add PATH/TO/THIS/FOLDER local/following`. Then make one `Follower`
 for each vehicle, and call `step` once a period:
@@ -299,8 +299,10 @@ truck has `hard_braking` and `leader_braking` of 4, `comfort_braking` of 1.5, an
   for a few seconds.
 - Limits and optional stops rely on comfortable braking, so keep `comfort_braking` well above
   `steepest_descent`. As the two meet, the follower slows for limits and stops at just a tenth of
-  `comfort_braking`, and takes hardly any optional stop. On a slope that's steeper than
-  `comfort_braking`, it can't keep to a limit at all.
+  `comfort_braking`, and takes hardly any optional stop.
+- **On a slope that's steeper than `comfort_braking`, a follower with nothing ahead keeps gathering
+  speed,** even while its readings are stale. It can't keep to a limit or its cruise speed there, as
+  only a leader or a stop sets off hard braking.
 - A crest in the last seconds before a stop can set off hard braking.
 
 ## What's proved

@@ -27,6 +27,7 @@ pub data Scene {
   is_leader_parked: Bool,
   gap: F64,
   wanted_gap: F64,
+  // The share by which the gap has to exceed the wanted one, for a waiting follower to move off.
   waiting_share: F64 = waiting_share,
   time_gap: F64,
   lag: F64,
