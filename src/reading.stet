@@ -31,7 +31,7 @@ pub data Gap {
   leader: Int,
   // From the follower's front to the leader's back.
   distance: F64,
-  // How long before the reading's time it was measured.
+  // How long before the reading's time it was measured. This should be no more than 2 s.
   age: Duration = 0s,
 }
 
